@@ -1,0 +1,49 @@
+// The names of products, editions and subsidiaries, and the lists of them that a purchase permits.
+import unicode
+
+// A name as it was typed. Case, spacing and the way that Hangul was composed don't count when two
+// are compared, since they come from different people and systems.
+pub type Name { spelling: Text, pub readonly key: Text }
+
+pub fn Name.new(typed: Str) -> Name {
+  spelling = unicode.words(typed).join(" ")
+  Name { spelling, key: unicode.name_key(spelling) }
+}
+
+pub Name is Shown, FromText {
+  fn text(self) -> Text { @spelling }
+  fn read(text: Str) -> Name? { Name(text) }
+}
+
+pub fn Name.is_blank(self) -> Bool { @key.is_empty() }
+
+// A blank is something that hasn't been filled in, so it doesn't even match another blank.
+pub fn Name.matches(self, other: Name) -> Bool { @key == other.key and not @is_blank() }
+
+// The editions or the subsidiaries that a purchase permits, written as "*" or "Standard, Web".
+pub type NameTerm = unrestricted | only(List<Name>)
+
+pub NameTerm is Shown, FromText {
+  misfit = "must be names with commas between them, or * for any"
+
+  fn text(self) -> Text {
+    match self {
+      :unrestricted => "*"
+      :only(names) => names.map(name => "{name}").join(", ")
+    }
+  }
+
+  fn read(text: Str) -> NameTerm? {
+    if unicode.trim(text) == "*" { return :unrestricted }
+    if text.contains("*") { return none }
+    names = text.split(',').map(item => Name(item))
+    if names.any(name => name.is_blank()) { none } else { :only(names) }
+  }
+}
+
+pub fn NameTerm.permits(self, name: Name) -> Bool {
+  match self {
+    :unrestricted => true
+    :only(names) => names.any(listed => listed.matches(name))
+  }
+}

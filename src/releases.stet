@@ -1,0 +1,137 @@
+// Releases, their order, and the ranges of them that a purchase permits.
+import unicode
+
+// A run of digits or of letters in a release. A number is its count of digits and then those
+// digits, so that numbers of any length sort by value. A word has a count of 0.
+type Part = (Int, Text)
+
+const zero: Part = (1, "0")
+
+// A release, such as 2019, 8.10, 19c, 2012 R2 or XP. It's blank if it isn't known.
+pub type Release { spelling: Text, parts: List<Part> }
+
+pub Release is Shown, FromText {
+  misfit = "must be one release, such as 2019, 8.10 or 2012 R2"
+
+  fn text(self) -> Text { @spelling }
+
+  fn read(text: Str) -> Release? {
+    if text.contains("..") { return none }
+
+    // A dot at either end would run into the dots of a range.
+    spaced = unicode.words(text).join(" ")
+    spelling = unicode.trim_where(spaced, is_separator)
+    Release { spelling, parts: try split_parts(unicode.name_key(spelling)) }
+  }
+}
+
+pub fn Release.unknown() -> Release { Release { spelling: "", parts: [] } }
+
+fn is_separator(c: Char) -> Bool { c is ' ' | '.' | '-' | '_' }
+
+// Returns none for a symbol such as < or +, which would mean something that isn't understood here.
+fn split_parts(key: Str) -> List<Part>? {
+  var parts = List<Part>(), rest = key
+  while not rest.is_empty() {
+    (digits, after_digits) = unicode.split_prefix_where(rest, c => c.is_digit())
+    (word, after_word) = unicode.split_prefix_where(after_digits, c => unicode.is_letter(c))
+    (gap, after_gap) = unicode.split_prefix_where(after_word, is_separator)
+    if digits.is_empty() and word.is_empty() and gap.is_empty() { return none }
+
+    if not digits.is_empty() { parts.push(number_part(digits)) }
+    if not word.is_empty() {
+      drop_trailing_zeros(edit parts)
+      parts.push((0, word))
+    }
+
+    rest = after_gap
+  }
+
+  drop_trailing_zeros(edit parts)
+  parts
+}
+
+fn number_part(digits: Str) -> Part {
+  (_, significant) = unicode.split_prefix_where(digits, c => c == '0')
+  if significant.is_empty() { zero } else { (significant.size, significant) }
+}
+
+// This makes 8.0 the same release as 8.
+fn drop_trailing_zeros(edit parts: List<Part>) {
+  while parts.size > 1 and parts[parts.size - 1] == zero { parts.truncate(parts.size - 1) }
+}
+
+// Nothing says whether XP is older than 10, so only releases that start with a number have an
+// order.
+fn Release.is_numbered(self) -> Bool { @parts.first() is some((digits, _)) and digits > 0 }
+
+// One item of a term. A range includes its ends, and a missing end is open.
+pub type Span = exactly(Release) | range(oldest: Release?, newest: Release?)
+
+fn read_span(text: Str) -> Span? {
+  (first, rest) = text.cut_text("..")
+  start = try Release.read(first)
+  if rest is none {
+    return if start.parts.is_empty() { none } else { :exactly(start) }
+  }
+
+  end = try Release.read(try rest)
+  match (start.is_numbered(), end.is_numbered()) {
+    (true, true) if start.parts <= end.parts => :range(start, end)
+    (true, false) if end.spelling.is_empty() => :range(start, none)
+    (false, true) if start.spelling.is_empty() => :range(none, end)
+    else => none
+  }
+}
+
+fn Span.written(self) -> Text {
+  match self {
+    :exactly(release) => "{release}"
+    :range(oldest, newest) => "{oldest?.spelling else ""}..{newest?.spelling else ""}"
+  }
+}
+
+fn Span.includes(self, release: Release) -> Bool {
+  match self {
+    :exactly(named) => named.parts == release.parts
+    :range(oldest, newest) => release.is_numbered()
+      and not (oldest is some(bound) and release.parts < bound.parts)
+      and not (newest is some(bound) and release.parts > bound.parts)
+  }
+}
+
+// The releases that a purchase permits, written as "*", "2019", "..2019" or "XP, 7..10".
+pub type ReleaseTerm = unrestricted | only(List<Span>)
+
+pub ReleaseTerm is Shown, FromText {
+  misfit = "must be like 2019, ..2019 (and older) or 2016..2019, with commas, or * for any"
+
+  fn text(self) -> Text {
+    match self {
+      :unrestricted => "*"
+      :only(spans) => spans.map(span => span.written()).join(", ")
+    }
+  }
+
+  fn read(text: Str) -> ReleaseTerm? {
+    if unicode.trim(text) == "*" { return :unrestricted }
+
+    // 2016-2019 is surely meant as a range, but would be read as one release and permit nothing.
+    if text.split('-').list()[1..].any(after => unicode.trim(after).get(0) is some('0'..='9')) {
+      return none
+    }
+
+    // Korean writes a range with a tilde.
+    ranges = text.replace("~", "..")
+    var spans = List<Span>()
+    for item in ranges.split(',') { spans.push(try read_span(item)) }
+    :only(spans)
+  }
+}
+
+pub fn ReleaseTerm.permits(self, release: Release) -> Bool {
+  match self {
+    :unrestricted => true
+    :only(spans) => spans.any(span => span.includes(release))
+  }
+}

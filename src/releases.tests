@@ -1,0 +1,62 @@
+fn permits(term: Str, release: Str) -> Bool {
+  permitted = ReleaseTerm.read(term) else panic("{term} isn't a term")
+  permitted.permits(Release.read(release) else panic("{release} isn't a release"))
+}
+
+test "one release permits only itself, however it's spelled" {
+  expect permits("8", each("8", "8.0", "08", " 8.0.0 "))
+  expect not permits("8", each("7", "8.1", "80", "8i", ""))
+  expect permits("2012 R2", "2012r2") and permits("8 SP1", "8.0 sp1")
+}
+
+test "a range includes its ends" {
+  expect permits(each("2016..2019", "2016 ~ 2019"), each("2016", "2017", "2019"))
+  expect not permits("2016..2019", each("2014", "2019 R2", "2022"))
+  expect permits("..2019", "2008 R2") and permits("2016..", "2025")
+}
+
+test "releases are ordered by their numbers" {
+  in_order = ["0.9", "8", "8i", "8.9", "8.10", "11g", "2012", "2012 R2", "99999999999999999999999"]
+  for i, bound in in_order {
+    for j, release in in_order {
+      expect permits("..{bound}", release) == (j <= i)
+      expect permits("{bound}..", release) == (j >= i)
+    }
+  }
+}
+
+test "a release that's blank or has no number is in no range" {
+  expect not permits(each("..10", "1.."), each("", "XP"))
+  expect permits("XP, 7..10", "xp") and permits("*", each("", "XP"))
+}
+
+test "a term that could be misread is refused" {
+  expect ReleaseTerm.read(each("", "..", "2019,", "2019..2016", "XP..10", "1..2..3")) is none
+  expect ReleaseTerm.read(each("<=2019", "2019+", "8.*", "2016-2019", "2016 - 2019")) is none
+}
+
+test "an installation has one release, not a range or a list" {
+  expect Release.read(each("..2019", "2016~2019", "7, 8", "*")) is none
+}
+
+table Piece | text: Str {
+  one       | "1"
+  zero      | "0"
+  letter    | "R"
+  dot       | "."
+  dots      | ".."
+  tilde     | "~"
+  hyphen    | "-"
+  comma     | ","
+  space     | " "
+  wide      | "\u{3000}"
+}
+
+test "a term reads back from its text" {
+  typed = [each(Piece.all), each(Piece.all), each(Piece.all), each(Piece.all)].map(p => p.text)
+  if ReleaseTerm.read(typed.join("")) is some(term) { expect ReleaseTerm.read("{term}") == term }
+}
+
+test "a stray dot doesn't change a range when it's saved" {
+  expect "{ReleaseTerm.read("1. ..") else panic("that's a term")}" == "1.."
+}
