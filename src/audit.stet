@@ -1,0 +1,116 @@
+// What the auditor has entered: the audit date, the purchases and the installations.
+import json { Json }
+import time { Date }
+import ./names { Name, NameTerm }
+import ./releases { Release, ReleaseTerm }
+
+// The flow network counts in 32 bits, and this is the largest round number that fits.
+pub const max_count = 1_000_000_000
+
+pub type Count = Int where 0 <= it <= max_count
+
+// A row keeps its id wherever it's moved to.
+pub type PurchaseId = distinct u32
+pub type InstallationId = distinct u32
+
+pub fn PurchaseId.label(self) -> Text { "P{self}" }
+pub fn InstallationId.label(self) -> Text { "I{self}" }
+
+// Some licenses that were bought on the same terms. They're valid on both of their dates.
+pub data Purchase {
+  id: PurchaseId,
+  reference: Name,
+  product: Name,
+  editions: NameTerm,
+  releases: ReleaseTerm,
+  subsidiaries: NameTerm,
+  starts: Date? = none,
+  expires: Date? = none,
+  count: Count,
+}
+
+// Some installations that are alike.
+pub data Installation {
+  id: InstallationId,
+  product: Name,
+  edition: Name,
+  release: Release,
+  subsidiary: Name,
+  count: Count,
+}
+
+// The spec's rule, which `objection` and every allocation are held to.
+pub spec fn allows(purchase: Purchase, installation: Installation, date: Date) -> Bool {
+  purchase.product.matches(installation.product)
+    and purchase.editions.permits(installation.edition)
+    and purchase.releases.permits(installation.release)
+    and purchase.subsidiaries.permits(installation.subsidiary)
+    and (if purchase.starts is some(first_day) { first_day <= date } else { true })
+    and (if purchase.expires is some(last_day) { date <= last_day } else { true })
+}
+
+pub type Objection = product | edition | release | subsidiary | not_started(Date) | expired(Date)
+
+// Returns the first of the purchase's terms that rules this installation out, if any does. The
+// dates come last, so `expired` means that a renewal would be enough.
+pub fn Purchase.objection(self, installation: Installation, date: Date) -> Objection? {
+  claim (result is none) == allows(self, installation, date)
+
+  if not @product.matches(installation.product) { return :product }
+  if not @editions.permits(installation.edition) { return :edition }
+  if not @releases.permits(installation.release) { return :release }
+  if not @subsidiaries.permits(installation.subsidiary) { return :subsidiary }
+  if @starts is some(first_day) and date < first_day { return :not_started(first_day) }
+  if @expires is some(last_day) and date > last_day { return :expired(last_day) }
+  none
+}
+
+pub type Audit {
+  pub date: Date,
+  pub readonly purchases: List<Purchase> = [],
+  pub readonly installations: List<Installation> = [],
+}
+  // allow(slow-guard): an allocation compares every pair of rows anyway.
+  claim every i in 0..@purchases.size {
+    every j in 0..i { @purchases[i].id != @purchases[j].id }
+  },
+    "two purchases have the same id"
+  // allow(slow-guard): as above.
+  claim every i in 0..@installations.size {
+    every j in 0..i { @installations[i].id != @installations[j].id }
+  },
+    "two installations have the same id"
+
+pub Audit is Json { is_saved = true }
+
+pub fn Audit.new(date: Date) -> Audit { Audit { date } }
+
+pub fn Audit.from_saved(bytes: [u8]) -> Audit { json.decode_saved<Audit>(bytes) }
+
+pub fn Audit.to_saved(self) -> Text { json.pretty(json.encode(self)) + "\n" }
+
+// Inserts a row like this one, under a new id, which it returns.
+pub fn Audit.insert_purchase(edit self, at: Size, row: Purchase) -> PurchaseId {
+  id = PurchaseId((@purchases.map(other => u32(other.id)).max() else 0) + 1)
+  @purchases.insert(at, Purchase { ..row, id })
+  id
+}
+
+pub fn Audit.insert_installation(edit self, at: Size, row: Installation) -> InstallationId {
+  id = InstallationId((@installations.map(other => u32(other.id)).max() else 0) + 1)
+  @installations.insert(at, Installation { ..row, id })
+  id
+}
+
+// The row that's replaced keeps its id.
+pub fn Audit.replace_purchase(edit self, at: Size, row: Purchase) {
+  @purchases[at] = Purchase { ..row, id: @purchases[at].id }
+}
+
+pub fn Audit.replace_installation(edit self, at: Size, row: Installation) {
+  @installations[at] = Installation { ..row, id: @installations[at].id }
+}
+
+pub fn Audit.remove_purchase(edit self, at: Size) { _ = @purchases.remove(at) }
+
+pub fn Audit.remove_installation(edit self, at: Size) { _ = @installations.remove(at) }

@@ -1,0 +1,54 @@
+// Short ways for tests to write audits.
+import time { Date }
+import ./audit { Audit, Count, Installation, InstallationId, Purchase, PurchaseId }
+import ./names { Name, NameTerm }
+import ./releases { Release, ReleaseTerm }
+
+pub fn day(text: Str) -> Date { Date.read(text) else panic("{text} isn't a date") }
+
+pub fn bought(
+  count: Count,
+  editions: Str = "*",
+  releases: Str = "*",
+  subsidiaries: Str = "*",
+  product: Str = "DB",
+  starts: Str = "",
+  expires: Str = "",
+) -> Purchase {
+  Purchase {
+    id: PurchaseId(0),
+    reference: Name(""),
+    product: Name(product),
+    editions: NameTerm.read(editions) else panic("bad editions"),
+    releases: ReleaseTerm.read(releases) else panic("bad releases"),
+    subsidiaries: NameTerm.read(subsidiaries) else panic("bad subsidiaries"),
+    starts: if starts.is_empty() { none } else { day(starts) },
+    expires: if expires.is_empty() { none } else { day(expires) },
+    count,
+  }
+}
+
+pub fn installed(
+  count: Count,
+  edition: Str = "Std",
+  release: Str = "2019",
+  subsidiary: Str = "본사",
+  product: Str = "DB",
+) -> Installation {
+  Installation {
+    id: InstallationId(0),
+    product: Name(product),
+    edition: Name(edition),
+    release: Release.read(release) else panic("bad release"),
+    subsidiary: Name(subsidiary),
+    count,
+  }
+}
+
+// The rows get the ids 1, 2 and so on, and the audit date is 2027-01-07.
+pub fn audit_of(purchases: [Purchase], installations: [Installation]) -> Audit {
+  var built = Audit(day("2027-01-07"))
+  for at, row in purchases { _ = built.insert_purchase(at, row) }
+  for at, row in installations { _ = built.insert_installation(at, row) }
+  built
+}
