@@ -39,6 +39,9 @@ pub data Installation {
   count: Count,
 }
 
+// So many of a purchase's licenses, each covering one of a row's installations.
+pub data Assignment { purchase: PurchaseId, installation: InstallationId, count: Count }
+
 // The spec's rule, which `objection` and every allocation are held to.
 pub spec fn allows(purchase: Purchase, installation: Installation, date: Date) -> Bool {
   purchase.product.matches(installation.product)
