@@ -1,6 +1,6 @@
 import ./audit { max_count }
 import ./model { World }
-import ./samples { audit_of, bought, installed }
+import ./samples { audit_of, bought, installed, pin }
 
 fn pairs(assignments: [Assignment]) -> List<Text> {
   assignments.map(each_one => {
@@ -41,11 +41,28 @@ test "totals can pass 32 bits" {
   expect allocate(huge).shortfall == 6 * max_count
 }
 
+test "a pin stands even if it costs coverage, and the rest is arranged around it" {
+  allocation = allocate(
+    audit_of(
+      [bought(5, "Std, Ent"), bought(5, "Std")],
+      [installed(5, "Std"), installed(5, "Ent")],
+      [pin(1, 1, 2)],
+    )
+  )
+  expect pairs(allocation.pinned) == ["P1>I1x2"]
+  expect pairs(allocation.assigned) == ["P2>I1x3", "P1>I2x3"] and allocation.shortfall == 2
+}
+
+test "a pin can't make an expired license count" {
+  expired = audit_of([bought(5, expires: "2027-01-06")], [installed(5)], [pin(1, 1, 5)])
+  expect allocate(expired).shortfall == 5
+}
+
 test "it covers as many as the model can, and breaks no terms" (world: World) {
   allocation = allocate(world.to_audit())
   var licenses = world.purchases.map(row => Int(row.count))
   var uncovered = world.installations.map(row => Int(row.count))
-  for assignment in allocation.assigned {
+  for assignment in allocation.pinned + allocation.assigned {
     (p, i) = (Int(assignment.purchase) - 1, Int(assignment.installation) - 1)
     expect world.purchases[p].fits(world.installations[i])
     licenses[p] -= assignment.count
@@ -54,5 +71,5 @@ test "it covers as many as the model can, and breaks no terms" (world: World) {
 
   expect (licenses + uncovered).all(left => left >= 0)
   expect allocation.shortfall == uncovered.sum()
-  expect allocation.tally.total == world.most_covered()
+  expect allocation.shortfall == world.least_shortfall()
 }

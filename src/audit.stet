@@ -1,4 +1,4 @@
-// What the auditor has entered: the audit date, the purchases and the installations.
+// What the auditor has entered: the audit date, the purchases, the installations and the pins.
 import json { Json }
 import time { Date }
 import ./names { Name, NameTerm }
@@ -72,6 +72,8 @@ pub type Audit {
   pub date: Date,
   pub readonly purchases: List<Purchase> = [],
   pub readonly installations: List<Installation> = [],
+  // The assignments that the auditor has fixed by hand. An edit may leave one that can't hold.
+  pub readonly pins: List<Assignment> = [],
 }
   // allow(slow-guard): an allocation compares every pair of rows anyway.
   claim every i in 0..@purchases.size {
@@ -83,6 +85,12 @@ pub type Audit {
     every j in 0..i { @installations[i].id != @installations[j].id }
   },
     "two installations have the same id"
+  // allow(slow-guard): as above.
+  claim every pin in @pins {
+    @purchases.any(row => row.id == pin.purchase)
+      and @installations.any(row => row.id == pin.installation)
+  },
+    "a pin names a row that isn't there"
 
 pub Audit is Json { is_saved = true }
 
@@ -114,6 +122,30 @@ pub fn Audit.replace_installation(edit self, at: Size, row: Installation) {
   @installations[at] = Installation { ..row, id: @installations[at].id }
 }
 
-pub fn Audit.remove_purchase(edit self, at: Size) { _ = @purchases.remove(at) }
+// A row's pins go with it.
+pub fn Audit.remove_purchase(edit self, at: Size) {
+  removed = @purchases.remove(at)
+  @pins.retain(pin => pin.purchase != removed.id)
+}
 
-pub fn Audit.remove_installation(edit self, at: Size) { _ = @installations.remove(at) }
+pub fn Audit.remove_installation(edit self, at: Size) {
+  removed = @installations.remove(at)
+  @pins.retain(pin => pin.installation != removed.id)
+}
+
+// Replaces any pin between the same two rows. A count of 0 just removes it.
+pub fn Audit.set_pin(edit self, pin: Assignment) {
+  require @purchases.any(row => row.id == pin.purchase)
+  require @installations.any(row => row.id == pin.installation)
+
+  @pins.retain(other => other.purchase != pin.purchase or other.installation != pin.installation)
+  if pin.count > 0 { @pins.push(pin) }
+}
+
+pub fn Audit.purchase(self, id: PurchaseId) -> read Purchase {
+  @purchases.first_where(row => row.id == id) else panic("an id comes from this audit")
+}
+
+pub fn Audit.installation(self, id: InstallationId) -> read Installation {
+  @installations.first_where(row => row.id == id) else panic("an id comes from this audit")
+}

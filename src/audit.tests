@@ -1,4 +1,4 @@
-import ./samples { audit_of, bought, day, installed }
+import ./samples { audit_of, bought, day, installed, pin }
 
 fn objection(purchase: Purchase, installation: Installation) -> Objection? {
   purchase.objection(installation, day("2027-01-07"))
@@ -32,8 +32,25 @@ test "a new row gets an id of its own, and an edited one keeps its id" {
   expect edited.purchases.map(row => "{row.id.label()}={row.count}") == ["P4=3", "P2=9", "P3=3"]
 }
 
+test "a pin is replaced by the next one on the same rows, and goes when either row does" {
+  var edited = audit_of(
+    [bought(5), bought(5)],
+    [installed(5), installed(5)],
+    [pin(1, 1, 1), pin(1, 2, 1), pin(2, 1, 1), pin(2, 2, 1), pin(2, 2, 3)],
+  )
+  edited.remove_purchase(0)
+  edited.remove_installation(0)
+  expect edited.pins == [pin(2, 2, 3)]
+  edited.set_pin(pin(2, 2, 0))
+  expect edited.pins.is_empty()
+}
+
 fn sample() -> Audit {
-  audit_of([bought(5, "Std, Ent", "..2019", expires: "2027-06-30"), bought(1)], [installed(7)])
+  audit_of(
+    [bought(5, "Std, Ent", "..2019", expires: "2027-06-30"), bought(1)],
+    [installed(7)],
+    [pin(1, 1, 2)],
+  )
 }
 
 test "an audit reads back from what's saved" {
@@ -47,6 +64,7 @@ test "a file that breaks the rules is refused" {
     (`"count": 5`, `"count": -5`),
     (`..2019`, `<2019`),
     (`"expires"`, `"expiry"`),
+    (`"purchase": 1`, `"purchase": 3`),
     (`06-30`, `06-31`),
   )
   expect Audit.from_saved(sample().to_saved().replace(good, bad)) fails json.Error { .. }

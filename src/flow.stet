@@ -2,6 +2,7 @@
 // purchases that allow them, and from those to a sink.
 import graph
 import ./audit { Assignment, Audit }
+import ./tally { Tally }
 
 const source = 0
 const sink = 1
@@ -9,7 +10,8 @@ const sink = 1
 // More than any row's count, so only the rows limit the flow.
 const unlimited: u32 = 0xffff_ffff
 
-pub fn assign(audit: Audit) -> List<Assignment> {
+// Assigns the licenses that aren't pinned to the installations that aren't.
+pub fn assign(audit: Audit, pinned: Tally) -> List<Assignment> {
   // Where several allocations are equally good, the order of the edges picks one. Going by id means
   // that moving a row doesn't move a shortage to another row.
   installations = audit.installations.sorted_by(row => row.id)
@@ -30,12 +32,12 @@ pub fn assign(audit: Audit) -> List<Assignment> {
   var capacities = List.filled(pair_count, unlimited)
   for i, row in installations {
     edges.push((source, first_installation + i))
-    capacities.push(u32(row.count))
+    capacities.push(u32(row.count - pinned.covered(row.id)))
   }
 
   for p, row in purchases {
     edges.push((first_purchase + p, sink))
-    capacities.push(u32(row.count))
+    capacities.push(u32(row.count - pinned.used(row.id)))
   }
 
   network = graph.Network.from_edges(first_purchase + purchases.size, edges)

@@ -1,6 +1,6 @@
 // Short ways for tests to write audits.
 import time { Date }
-import ./audit { Audit, Count, Installation, InstallationId, Purchase, PurchaseId }
+import ./audit { Assignment, Audit, Count, Installation, InstallationId, Purchase, PurchaseId }
 import ./names { Name, NameTerm }
 import ./releases { Release, ReleaseTerm }
 
@@ -45,10 +45,19 @@ pub fn installed(
   }
 }
 
+pub fn pin(purchase: u32, installation: u32, count: Count) -> Assignment {
+  Assignment { purchase: PurchaseId(purchase), installation: InstallationId(installation), count }
+}
+
 // The rows get the ids 1, 2 and so on, and the audit date is 2027-01-07.
-pub fn audit_of(purchases: [Purchase], installations: [Installation]) -> Audit {
+pub fn audit_of(
+  purchases: [Purchase],
+  installations: [Installation],
+  pins: [Assignment] = [],
+) -> Audit {
   var built = Audit(day("2027-01-07"))
   for at, row in purchases { _ = built.insert_purchase(at, row) }
   for at, row in installations { _ = built.insert_installation(at, row) }
+  for pinned in pins { built.set_pin(pinned) }
   built
 }

@@ -1,0 +1,40 @@
+// Decides which of the auditor's pins hold. One that doesn't is suspended: it stays in the audit,
+// but covers nothing and reserves nothing.
+import ./audit { Assignment, Audit, Objection }
+import ./tally { Tally }
+
+// If a row's pins add up to too many, they're all suspended, since any choice among them would be
+// arbitrary.
+pub type Fault = not_allowed(Objection) | too_few_licenses | too_few_installations
+
+pub fn objection(audit: Audit, assignment: Assignment) -> Objection? {
+  purchase = audit.purchase(assignment.purchase)
+  purchase.objection(audit.installation(assignment.installation), audit.date)
+}
+
+// Adds up the pins that the terms allow. The others don't count against a row.
+fn allowed_totals(audit: Audit) -> Tally {
+  Tally(audit.pins.filter(pin => objection(audit, pin) is none))
+}
+
+fn fault(audit: Audit, allowed: Tally, pin: Assignment) -> Fault? {
+  if objection(audit, pin) is some(reason) { return :not_allowed(reason) }
+  if allowed.used(pin.purchase) > audit.purchase(pin.purchase).count { return :too_few_licenses }
+  if allowed.covered(pin.installation) > audit.installation(pin.installation).count {
+    return :too_few_installations
+  }
+
+  none
+}
+
+pub fn in_force(audit: Audit) -> List<Assignment> {
+  allowed = allowed_totals(audit)
+  audit.pins.filter(pin => fault(audit, allowed, pin) is none)
+}
+
+pub data Suspended { pin: Assignment, fault: Fault }
+
+pub fn suspended(audit: Audit) -> List<Suspended> {
+  allowed = allowed_totals(audit)
+  audit.pins.filter_map(pin => Suspended { pin, fault: try fault(audit, allowed, pin) })
+}
