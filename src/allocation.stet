@@ -1,7 +1,9 @@
 // Which licenses cover which installations.
 import ./audit { Assignment, Audit }
+import ./certificate { Cut }
 import ./flow
 import ./pins
+import ./rules { is_best, is_lawful, total }
 import ./tally { Tally }
 
 pub type Allocation {
@@ -11,18 +13,30 @@ pub type Allocation {
   pub readonly assigned: List<Assignment>,
   // The totals of both.
   pub readonly tally: Tally,
+  // Shows why no more can be covered.
+  pub readonly cut: Cut,
   // How many installations are left without a license.
   pub readonly shortfall: Int,
 }
 
 pub fn allocate(audit: Audit) -> Allocation {
+  claim is_lawful(audit, result.pinned + result.assigned)
+  claim is_best(audit, result.pinned, result.assigned)
+  claim result.shortfall
+    == audit.installations.sum(row => row.count) - total(result.pinned + result.assigned)
+
   pinned = pins.in_force(audit)
-  assigned = flow.assign(audit, Tally(pinned))
-  tally = Tally(pinned + assigned)
+  (assigned, cut) = flow.assign(audit, Tally(pinned))
+  assignments = pinned + assigned
+  if not certificate.obeys_terms(audit, assignments) { panic("the flow broke a license's terms") }
+  if not certificate.meets_limit(audit, pinned, assigned, cut) { panic("the flow isn't a maximum") }
+
+  tally = Tally(assignments)
   Allocation {
     pinned,
     assigned,
     tally,
+    cut,
     shortfall: audit.installations.sum(row => row.count) - tally.total,
   }
 }

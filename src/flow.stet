@@ -2,6 +2,7 @@
 // purchases that allow them, and from those to a sink.
 import graph
 import ./audit { Assignment, Audit }
+import ./certificate { Cut }
 import ./tally { Tally }
 
 const source = 0
@@ -10,8 +11,10 @@ const sink = 1
 // More than any row's count, so only the rows limit the flow.
 const unlimited: u32 = 0xffff_ffff
 
-// Assigns the licenses that aren't pinned to the installations that aren't.
-pub fn assign(audit: Audit, pinned: Tally) -> List<Assignment> {
+// Assigns the licenses that aren't pinned to the installations that aren't. The cut is the
+// smallest that limits the flow, so its installations are those that some best allocation leaves
+// short.
+pub fn assign(audit: Audit, pinned: Tally) -> (List<Assignment>, Cut) {
   // Where several allocations are equally good, the order of the edges picks one. Going by id means
   // that moving a row doesn't move a shortage to another row.
   installations = audit.installations.sorted_by(row => row.id)
@@ -54,5 +57,14 @@ pub fn assign(audit: Audit, pinned: Tally) -> List<Assignment> {
     })
   }
 
-  assignments
+  var cut = Cut { installations: Set(), purchases: Set() }
+  for i, row in installations {
+    if flow.is_source_side[first_installation + i] { cut.installations.add(row.id) }
+  }
+
+  for p, row in purchases {
+    if flow.is_source_side[first_purchase + p] { cut.purchases.add(row.id) }
+  }
+
+  (assignments, cut)
 }

@@ -1,6 +1,7 @@
 // Decides which of the auditor's pins hold. One that doesn't is suspended: it stays in the audit,
 // but covers nothing and reserves nothing.
 import ./audit { Assignment, Audit, Objection }
+import ./rules { is_allowed }
 import ./tally { Tally }
 
 // If a row's pins add up to too many, they're all suspended, since any choice among them would be
@@ -8,6 +9,8 @@ import ./tally { Tally }
 pub type Fault = not_allowed(Objection) | too_few_licenses | too_few_installations
 
 pub fn objection(audit: Audit, assignment: Assignment) -> Objection? {
+  claim (result is none) == is_allowed(audit, assignment)
+
   purchase = audit.purchase(assignment.purchase)
   purchase.objection(audit.installation(assignment.installation), audit.date)
 }
