@@ -1,9 +1,11 @@
 // Which licenses cover which installations.
+part proofs/reordering
+
 import ./audit { Assignment, Audit }
 import ./certificate { Cut }
 import ./flow
 import ./pins
-import ./rules { is_best, is_lawful, total }
+import ./rules { holding_pins, is_best, is_lawful, total }
 import ./tally { Tally }
 
 pub type Allocation {
@@ -20,6 +22,7 @@ pub type Allocation {
 }
 
 pub fn allocate(audit: Audit) -> Allocation {
+  claim result.pinned == holding_pins(audit)
   claim is_lawful(audit, result.pinned + result.assigned)
   claim is_best(audit, result.pinned, result.assigned)
   claim result.shortfall

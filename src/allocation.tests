@@ -73,3 +73,20 @@ test "it covers as many as the model can, and breaks no terms" (world: World) {
   expect allocation.shortfall == uncovered.sum()
   expect allocation.shortfall == world.least_shortfall()
 }
+
+test "reordering the rows doesn't even change the allocation" (
+  world: World,
+  swaps: List<(u8, u8)>,
+) {
+  original = world.to_audit()
+  var moved = copy original
+  (purchases, installations) = (moved.purchases.size, moved.installations.size)
+  for (a, b) in swaps {
+    if purchases > 0 { moved.swap_purchases(a % purchases, b % purchases) }
+    if installations > 0 {
+      moved.swap_installations(a % installations, b % installations)
+    }
+  }
+
+  expect allocate(moved) == allocate(original)
+}

@@ -149,3 +149,35 @@ pub fn Audit.purchase(self, id: PurchaseId) -> read Purchase {
 pub fn Audit.installation(self, id: InstallationId) -> read Installation {
   @installations.first_where(row => row.id == id) else panic("an id comes from this audit")
 }
+
+// The two audits have the same rows and pins, in any order.
+pub spec fn is_reordering(a: Audit, b: Audit) -> Bool {
+  a.date == b.date
+    and is_permutation(a.purchases, b.purchases)
+    and is_permutation(a.installations, b.installations)
+    and is_permutation(a.pins, b.pins)
+}
+
+pub fn Audit.swap_purchases(edit self, a: Size, b: Size) {
+  claim is_reordering(self, old self)
+
+  @purchases.swap(a, b)
+}
+
+pub fn Audit.swap_installations(edit self, a: Size, b: Size) {
+  claim is_reordering(self, old self)
+
+  @installations.swap(a, b)
+}
+
+pub fn Audit.sort_purchases(edit self, rank: Map<PurchaseId, Int>) {
+  claim is_reordering(self, old self)
+
+  @purchases.sort_by_int(row => rank[row.id])
+}
+
+pub fn Audit.sort_installations(edit self, rank: Map<InstallationId, Int>) {
+  claim is_reordering(self, old self)
+
+  @installations.sort_by_int(row => rank[row.id])
+}

@@ -1,7 +1,7 @@
 // Decides which of the auditor's pins hold. One that doesn't is suspended: it stays in the audit,
 // but covers nothing and reserves nothing.
-import ./audit { Assignment, Audit, Objection }
-import ./rules { is_allowed }
+import ./audit { Assignment, Audit, InstallationId, Objection, PurchaseId }
+import ./rules { allowed_pins, covered, holding_pins, is_allowed, is_lawful, pin_holds, used }
 import ./tally { Tally }
 
 // If a row's pins add up to too many, they're all suspended, since any choice among them would be
@@ -15,12 +15,23 @@ pub fn objection(audit: Audit, assignment: Assignment) -> Objection? {
   purchase.objection(audit.installation(assignment.installation), audit.date)
 }
 
+spec fn adds_up(tally: Tally, assignments: [Assignment]) -> Bool {
+  (every id: PurchaseId { tally.used(id) == used(assignments, id) })
+    and (every id: InstallationId { tally.covered(id) == covered(assignments, id) })
+}
+
 // Adds up the pins that the terms allow. The others don't count against a row.
 fn allowed_totals(audit: Audit) -> Tally {
-  Tally(audit.pins.filter(pin => objection(audit, pin) is none))
+  claim adds_up(result, allowed_pins(audit))
+
+  allowed = audit.pins.filter(pin => objection(audit, pin) is none)
+  prove allowed == allowed_pins(audit)
+  Tally(allowed)
 }
 
 fn fault(audit: Audit, allowed: Tally, pin: Assignment) -> Fault? {
+  claim if adds_up(allowed, allowed_pins(audit)) { (result is none) == pin_holds(audit, pin) }
+
   if objection(audit, pin) is some(reason) { return :not_allowed(reason) }
   if allowed.used(pin.purchase) > audit.purchase(pin.purchase).count { return :too_few_licenses }
   if allowed.covered(pin.installation) > audit.installation(pin.installation).count {
@@ -31,6 +42,11 @@ fn fault(audit: Audit, allowed: Tally, pin: Assignment) -> Fault? {
 }
 
 pub fn in_force(audit: Audit) -> List<Assignment> {
+  claim result == holding_pins(audit)
+
+  // Pins that could all be kept are.
+  claim if is_lawful(audit, audit.pins) { result == audit.pins }
+
   allowed = allowed_totals(audit)
   audit.pins.filter(pin => fault(audit, allowed, pin) is none)
 }

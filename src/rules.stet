@@ -35,3 +35,22 @@ pub spec fn is_best(audit: Audit, pinned: [Assignment], assigned: [Assignment]) 
     if is_lawful(audit, pinned + other) { total(other) <= total(assigned) }
   }
 }
+
+pub spec fn allowed_pins(audit: Audit) -> [Assignment] {
+  audit.pins.filter(pin => is_allowed(audit, pin))
+}
+
+// The terms allow the pin, and neither of its rows has more pinned than its count.
+pub spec fn pin_holds(audit: Audit, pin: Assignment) -> Bool {
+  is_allowed(audit, pin)
+    and (every row in audit.purchases {
+      if row.id == pin.purchase { used(allowed_pins(audit), row.id) <= row.count }
+    })
+    and (every row in audit.installations {
+      if row.id == pin.installation { covered(allowed_pins(audit), row.id) <= row.count }
+    })
+}
+
+pub spec fn holding_pins(audit: Audit) -> [Assignment] {
+  audit.pins.filter(pin => pin_holds(audit, pin))
+}

@@ -1,0 +1,60 @@
+// Each order's allocation is also lawful for the other order, so neither can cover more.
+part of allocation
+
+// Reordering the rows never changes the total shortfall.
+pub proof fn order_is_ignored(a: Audit, b: Audit) {
+  require audit.is_reordering(a, b)
+  claim if allocate(a) returns first and allocate(b) returns second {
+    first.shortfall == second.shortfall
+  }
+
+  if allocate(a) returns first and allocate(b) returns second {
+    lawful_in_both(a, b, first.assigned)
+    lawful_in_both(a, b, second.assigned)
+    prove total(first.assigned) <= total(second.assigned)
+    prove total(second.assigned) <= total(first.assigned)
+  }
+
+  same_pins_hold(a, b)
+  permutation_sum(holding_pins(a), holding_pins(b), one => one.count)
+  permutation_sum(a.installations, b.installations, row => row.count)
+}
+
+proof fn same_pairs_allowed(a: Audit, b: Audit) {
+  require audit.is_reordering(a, b)
+  claim every one: Assignment { rules.is_allowed(a, one) == rules.is_allowed(b, one) }
+
+  permutation_has_same_items(a.purchases, b.purchases)
+  permutation_has_same_items(a.installations, b.installations)
+}
+
+proof fn same_totals(a: [Assignment], b: [Assignment]) {
+  require is_permutation(a, b)
+  claim every id: audit.PurchaseId { rules.used(a, id) == rules.used(b, id) }
+  claim every id: audit.InstallationId { rules.covered(a, id) == rules.covered(b, id) }
+}
+
+proof fn same_pins_hold(a: Audit, b: Audit) {
+  require audit.is_reordering(a, b)
+  claim is_permutation(holding_pins(a), holding_pins(b))
+
+  same_pairs_allowed(a, b)
+  filter_same(b.pins, pin => rules.is_allowed(a, pin), pin => rules.is_allowed(b, pin))
+  permutation_filter(a.pins, b.pins, pin => rules.is_allowed(a, pin))
+  same_totals(rules.allowed_pins(a), rules.allowed_pins(b))
+  permutation_has_same_items(a.purchases, b.purchases)
+  permutation_has_same_items(a.installations, b.installations)
+  filter_same(b.pins, pin => rules.pin_holds(a, pin), pin => rules.pin_holds(b, pin))
+  permutation_filter(a.pins, b.pins, pin => rules.pin_holds(a, pin))
+}
+
+proof fn lawful_in_both(a: Audit, b: Audit, assigned: [Assignment]) {
+  require audit.is_reordering(a, b)
+  claim is_lawful(a, holding_pins(a) + assigned) == is_lawful(b, holding_pins(b) + assigned)
+
+  same_pairs_allowed(a, b)
+  same_pins_hold(a, b)
+  same_totals(holding_pins(a), holding_pins(b))
+  permutation_has_same_items(a.purchases, b.purchases)
+  permutation_has_same_items(a.installations, b.installations)
+}
