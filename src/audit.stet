@@ -54,6 +54,17 @@ pub spec fn allows(purchase: Purchase, installation: Installation, date: Date) -
 
 pub type Objection = product | edition | release | subsidiary | not_started(Date) | expired(Date)
 
+pub fn Objection.message(self) -> Text {
+  match self {
+    :product => "it's for another product"
+    :edition => "it doesn't permit this edition"
+    :release => "it doesn't permit this release"
+    :subsidiary => "it doesn't permit this subsidiary"
+    :not_started(date) => "it doesn't start until {date}"
+    :expired(date) => "it expired on {date}"
+  }
+}
+
 // Returns the first of the purchase's terms that rules this installation out, if any does. The
 // dates come last, so `expired` means that a renewal would be enough.
 pub fn Purchase.objection(self, installation: Installation, date: Date) -> Objection? {
@@ -63,6 +74,10 @@ pub fn Purchase.objection(self, installation: Installation, date: Date) -> Objec
   if not @editions.permits(installation.edition) { return :edition }
   if not @releases.permits(installation.release) { return :release }
   if not @subsidiaries.permits(installation.subsidiary) { return :subsidiary }
+  @date_objection(date)
+}
+
+pub fn Purchase.date_objection(self, date: Date) -> Objection? {
   if @starts is some(first_day) and date < first_day { return :not_started(first_day) }
   if @expires is some(last_day) and date > last_day { return :expired(last_day) }
   none
@@ -141,6 +156,8 @@ pub fn Audit.set_pin(edit self, pin: Assignment) {
   @pins.retain(other => other.purchase != pin.purchase or other.installation != pin.installation)
   if pin.count > 0 { @pins.push(pin) }
 }
+
+pub fn Audit.without_pins(self) -> Audit { Audit { ..self, pins: [] } }
 
 pub fn Audit.purchase(self, id: PurchaseId) -> read Purchase {
   @purchases.first_where(row => row.id == id) else panic("an id comes from this audit")

@@ -8,6 +8,14 @@ import ./tally { Tally }
 // arbitrary.
 pub type Fault = not_allowed(Objection) | too_few_licenses | too_few_installations
 
+pub fn Fault.message(self) -> Text {
+  match self {
+    :not_allowed(reason) => reason.message()
+    :too_few_licenses => "more are pinned than were purchased"
+    :too_few_installations => "more are pinned than are installed"
+  }
+}
+
 pub fn objection(audit: Audit, assignment: Assignment) -> Objection? {
   claim (result is none) == is_allowed(audit, assignment)
 

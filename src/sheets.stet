@@ -1,0 +1,154 @@
+// The three tables, as rows of text for the screen and for the evidence.
+import time { Date }
+import ./audit { Installation, Purchase }
+import ./coverage { Coverage, Link, group_label }
+
+pub table Sheet | title: Str {
+  installations | "Installations"
+  purchases     | "Purchases"
+  allocation    | "Allocation"
+}
+
+// A label is a letter and a number, such as P12.
+pub type Kind = label | words | number
+
+pub table InstallationColumn | title: Str   | kind: Kind {
+  id                         | "ID"         | :label
+  product                    | "Product"    | :words
+  edition                    | "Edition"    | :words
+  release                    | "Release"    | :words
+  subsidiary                 | "Subsidiary" | :words
+  count                      | "Count"      | :number
+  covered                    | "Covered"    | :number
+  short                      | "Short"      | :number
+  group                      | "Group"      | :label
+}
+
+pub table PurchaseColumn | title: Str     | kind: Kind {
+  id                     | "ID"           | :label
+  reference              | "Reference"    | :words
+  product                | "Product"      | :words
+  editions               | "Editions"     | :words
+  releases               | "Releases"     | :words
+  subsidiaries           | "Subsidiaries" | :words
+  starts                 | "Starts"       | :words
+  expires                | "Expires"      | :words
+  count                  | "Count"        | :number
+  used                   | "Used"         | :number
+  unused                 | "Unused"       | :number
+  status                 | "Status"       | :words
+}
+
+pub table LinkColumn | title: Str     | kind: Kind {
+  installation       | "ID"           | :label
+  installed          | "Installation" | :words
+  purchase           | "From"         | :label
+  reference          | "Reference"    | :words
+  licenses           | "Licenses"     | :number
+  pinned             | "Pinned"       | :number
+  note               | "Note"         | :words
+}
+
+pub data Heading { title: Text, kind: Kind }
+
+// What a row or a line of explanation should draw the eye to.
+pub type Tone = plain | short | warning | inactive
+
+pub data Row { cells: List<Text>, tone: Tone }
+
+pub data Table { headings: List<Heading>, rows: List<Row> }
+
+pub fn Sheet.tabulate(self, coverage: Coverage) -> Table {
+  match self {
+    :installations => Table {
+      headings: InstallationColumn.all.map(column => Heading {
+        title: column.title,
+        kind: column.kind,
+      }),
+      rows: coverage.audit.installations.map(row => installation_row(coverage, row)),
+    }
+    :purchases => Table {
+      headings: PurchaseColumn.all.map(column => Heading {
+        title: column.title,
+        kind: column.kind,
+      }),
+      rows: coverage.audit.purchases.map(row => purchase_row(coverage, row)),
+    }
+    :allocation => Table {
+      headings: LinkColumn.all.map(column => Heading { title: column.title, kind: column.kind }),
+      rows: coverage.links.map(link => link_row(coverage, link)),
+    }
+  }
+}
+
+fn installation_row(coverage: Coverage, row: Installation) -> Row {
+  group = coverage.group_of(row.id)
+  cells = InstallationColumn.all.map(column => match column {
+    :id => row.id.label()
+    :product => "{row.product}"
+    :edition => "{row.edition}"
+    :release => "{row.release}"
+    :subsidiary => "{row.subsidiary}"
+    :count => "{row.count}"
+    :covered => "{coverage.allocation.tally.covered(row.id)}"
+    :short => "{coverage.short(row)}"
+    :group => if group is some(position) { group_label(position) } else { "" }
+  })
+
+  Row {
+    cells,
+    tone: if coverage.short(row) > 0 {
+      :short
+    } else if group is not none {
+      :warning
+    } else {
+      :plain
+    },
+  }
+}
+
+fn purchase_row(coverage: Coverage, row: Purchase) -> Row {
+  objection = row.date_objection(coverage.audit.date)
+  cells = PurchaseColumn.all.map(column => match column {
+    :id => row.id.label()
+    :reference => "{row.reference}"
+    :product => "{row.product}"
+    :editions => "{row.editions}"
+    :releases => "{row.releases}"
+    :subsidiaries => "{row.subsidiaries}"
+    :starts => date_text(row.starts)
+    :expires => date_text(row.expires)
+    :count => "{row.count}"
+    :used => "{coverage.allocation.tally.used(row.id)}"
+    :unused => "{coverage.unused(row)}"
+    :status if objection is none => "valid"
+    :status => if objection is some(:expired(_)) { "expired" } else { "not started" }
+  })
+
+  Row { cells, tone: if objection is none { :plain } else { :inactive } }
+}
+
+fn link_row(coverage: Coverage, link: Link) -> Row {
+  cells = LinkColumn.all.map(column => match column {
+    :installation => link.installation.label()
+    :installed => describe(coverage.audit.installation(link.installation))
+    :purchase => link.purchase.label()
+    :reference => "{coverage.audit.purchase(link.purchase).reference}"
+    :licenses => "{link.licenses}"
+    :pinned => "{link.pinned}"
+    :note => if link.fault is some(fault) { "Pin suspended: {fault.message()}" } else { "" }
+  })
+
+  Row { cells, tone: if link.fault is none { :plain } else { :warning } }
+}
+
+fn date_text(date: Date?) -> Text {
+  if date is some(known) { "{known}" } else { "" }
+}
+
+// Returns a phrase such as "SQL Server Standard 2019 at 본사".
+pub fn describe(row: Installation) -> Text {
+  product = if row.product.is_blank() { "(no product)" } else { "{row.product}" }
+  what = [product, "{row.edition}", "{row.release}"].filter(word => not word.is_empty()).join(" ")
+  if row.subsidiary.is_blank() { what } else { "{what} at {row.subsidiary}" }
+}

@@ -1,0 +1,53 @@
+import ./model { World }
+import ./samples { audit_of, bought, installed, pin }
+
+fn sample() -> Coverage {
+  Coverage(
+    audit_of(
+      [bought(5, "Std, Ent", "..2019"), bought(4, "Std"), bought(9, expires: "2026-12-31")],
+      [installed(4, "Std"), installed(6, "Ent", "2016", "모바일")],
+      [pin(1, 1, 2), pin(3, 2, 1)],
+    )
+  )
+}
+
+fn lines(sheet: Sheet) -> List<Text> {
+  sheet.tabulate(sample()).rows.map(row => row.cells.join("|"))
+}
+
+test "installations show what's covered and what's short" {
+  expect lines(:installations) == ["I1|DB|Std|2019|본사|4|4|0|", "I2|DB|Ent|2016|모바일|6|3|3|G1"]
+}
+
+test "purchases show what's used" {
+  expect lines(:purchases) == [
+    "P1||DB|Std, Ent|..2019|*|||5|5|0|valid",
+    "P2||DB|Std|*|*|||4|2|2|valid",
+    "P3||DB|*|*|*||2026-12-31|9|0|9|expired",
+  ]
+}
+
+test "the allocation shows each link, and why a pin is suspended" {
+  expect lines(:allocation) == [
+    "I1|DB Std 2019 at 본사|P1||2|2|",
+    "I1|DB Std 2019 at 본사|P2||2|0|",
+    "I2|DB Ent 2016 at 모바일|P1||3|0|",
+    "I2|DB Ent 2016 at 모바일|P3||0|1|Pin suspended: it expired on 2026-12-31",
+  ]
+}
+
+fn column_total(table: Table, column: Int) -> Int {
+  table.rows.sum(row => row.cells[column].to_int() else panic("it's a number"))
+}
+
+test "the tables agree with each other and with the model" (world: World) {
+  coverage = Coverage(world.to_audit())
+  installations = Sheet.installations.tabulate(coverage)
+  shortfall = world.least_shortfall()
+  covered = world.installations.sum(row => row.count) - shortfall
+  expect column_total(installations, Int(InstallationColumn.short)) == shortfall
+  expect column_total(installations, Int(InstallationColumn.covered)) == covered
+  expect column_total(Sheet.purchases.tabulate(coverage), Int(PurchaseColumn.used)) == covered
+  expect column_total(Sheet.allocation.tabulate(coverage), Int(LinkColumn.licenses)) == covered
+  expect coverage.cost_of_pins == shortfall - World { ..world, pins: [] }.least_shortfall()
+}
