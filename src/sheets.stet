@@ -1,5 +1,6 @@
 // The three tables, as rows of text for the screen and for the evidence.
 import time { Date }
+import extra/tui
 import ./audit { Installation, Purchase }
 import ./coverage { Coverage, Link, group_label }
 
@@ -11,6 +12,10 @@ pub table Sheet | title: Str {
 
 // A label is a letter and a number, such as P12.
 pub type Kind = label | words | number
+
+pub fn Kind.display(self, cell: Str) -> Text {
+  if self is :number { cell.with_commas() } else { cell }
+}
 
 pub table InstallationColumn | title: Str   | kind: Kind {
   id                         | "ID"         | :label
@@ -56,28 +61,38 @@ pub type Tone = plain | short | warning | inactive
 
 pub data Row { cells: List<Text>, tone: Tone }
 
-pub data Table { headings: List<Heading>, rows: List<Row> }
+pub type Table {
+  pub readonly headings: List<Heading>,
+  pub readonly rows: List<Row>,
+  // How many of the screen's columns each of the table's needs. A Hangul syllable takes two.
+  pub readonly widths: List<Size>,
+}
+
+fn Table.new(take headings: List<Heading>, take rows: List<Row>) -> Table {
+  var widths = headings.map(heading => tui.display_width(heading.title))
+  for row in rows {
+    for column, cell in row.cells {
+      widths[column] = max(widths[column], tui.display_width(headings[column].kind.display(cell)))
+    }
+  }
+
+  Table { headings, rows, widths }
+}
 
 pub fn Sheet.tabulate(self, coverage: Coverage) -> Table {
   match self {
-    :installations => Table {
-      headings: InstallationColumn.all.map(column => Heading {
-        title: column.title,
-        kind: column.kind,
-      }),
-      rows: coverage.audit.installations.map(row => installation_row(coverage, row)),
-    }
-    :purchases => Table {
-      headings: PurchaseColumn.all.map(column => Heading {
-        title: column.title,
-        kind: column.kind,
-      }),
-      rows: coverage.audit.purchases.map(row => purchase_row(coverage, row)),
-    }
-    :allocation => Table {
-      headings: LinkColumn.all.map(column => Heading { title: column.title, kind: column.kind }),
-      rows: coverage.links.map(link => link_row(coverage, link)),
-    }
+    :installations => Table(
+      InstallationColumn.all.map(column => Heading { title: column.title, kind: column.kind }),
+      coverage.audit.installations.map(row => installation_row(coverage, row)),
+    )
+    :purchases => Table(
+      PurchaseColumn.all.map(column => Heading { title: column.title, kind: column.kind }),
+      coverage.audit.purchases.map(row => purchase_row(coverage, row)),
+    )
+    :allocation => Table(
+      LinkColumn.all.map(column => Heading { title: column.title, kind: column.kind }),
+      coverage.links.map(link => link_row(coverage, link)),
+    )
   }
 }
 
