@@ -1,0 +1,110 @@
+// Reads what the auditor types into a cell.
+import time { Date }
+import unicode
+import ./audit { Count, Installation, Purchase, max_count }
+import ./names { Name, NameTerm }
+import ./releases { Release, ReleaseTerm }
+import ./sheets { InstallationColumn, PurchaseColumn }
+
+// Why a change wasn't made, in words for the auditor.
+pub data Refusal { message: Text }
+
+pub fn refuse(message: Str) -> never { fail Refusal { message } }
+
+pub const calculated = "That column is filled in for you."
+
+// Commas have to be in the right places, since 1,5 is more likely a slip than 15.
+pub fn read_count(typed: Str) -> Count {
+  text = unicode.trim(typed)
+  digits = text.replace(",", "")
+  if (text == digits or text == digits.with_commas())
+      and digits.parse_digits(10) is some(number)
+      and Count.of(number) is some(count) {
+    return count
+  }
+
+  refuse("A count is a whole number from 0 to {max_count.with_commas()}.")
+}
+
+// Takes 2027-01-07, and the forms that are usual in Korea: 2027. 1. 7., 2027/1/7 and 20270107.
+pub fn read_date(typed: Str) -> Date {
+  text = unicode.trim(typed).trim_suffix(".")
+  parts = if text.size == 8 and text.bytes.all(byte => byte.is_digit()) {
+    [text[..4], text[4..6], text[6..]].map(part => part[..])
+  } else {
+    unicode.split_where(text, c => c is '-' | '.' | '/')
+  }
+
+  numbers = parts.filter_map(part => Int.of(try part.trim().parse_digits(10)))
+  if parts.size == 3
+      and parts[0].trim().size == 4
+      and numbers is [year, month, day]
+      and Date.of(year, month, day) is some(date) {
+    return date
+  }
+
+  refuse("That isn't a date. Write one as 2027-01-07.")
+}
+
+fn read_optional_date(typed: Str) -> Date? {
+  if unicode.trim(typed).is_empty() { none } else { read_date(typed) }
+}
+
+fn read_names(typed: Str) -> NameTerm {
+  NameTerm.read(typed) else refuse("Write names with commas between them, or * for any.")
+}
+
+// No purchase could list a name that has a comma or a star in it.
+fn read_listable_name(typed: Str) -> Name {
+  if typed.has(',') or typed.has('*') { refuse("Write one name, with no comma or *.") }
+  Name(typed)
+}
+
+pub fn set_purchase(edit row: Purchase, column: PurchaseColumn, typed: Str) {
+  match column {
+    :reference => row.reference = Name(typed)
+    :product => row.product = Name(typed)
+    :editions => row.editions = read_names(typed)
+    :releases => row.releases = ReleaseTerm.read(typed)
+      else refuse("Write 2019, or ..2019 for that and older, or 2016..2019, or * for any.")
+    :subsidiaries => row.subsidiaries = read_names(typed)
+    :starts => row.starts = read_optional_date(typed)
+    :expires => row.expires = read_optional_date(typed)
+    :count => row.count = read_count(typed)
+    :id | :used | :unused | :status => refuse(calculated)
+  }
+}
+
+pub fn set_installation(edit row: Installation, column: InstallationColumn, typed: Str) {
+  match column {
+    :product => row.product = Name(typed)
+    :edition => row.edition = read_listable_name(typed)
+    :release => row.release =
+      Release.read(typed) else refuse("Write one release, such as 2019, 8.10 or 2012 R2.")
+    :subsidiary => row.subsidiary = read_listable_name(typed)
+    :count => row.count = read_count(typed)
+    :id | :covered | :short | :group => refuse(calculated)
+  }
+}
+
+// Says what to type in a column, or returns none if it can't be edited.
+pub table purchase_hint(column: PurchaseColumn) -> Str? {
+  :reference                         => "The contract, order or invoice that proves this purchase"
+  :product                           => "The product, as the installations name it"
+  :editions                          => "Every edition that it permits, with commas between them, or * for any"
+  :releases                          => "2019 only, ..2019 and older, 2016..2019, a list with commas, or * for any"
+  :subsidiaries                      => "Every subsidiary that may use it, with commas between them, or * for any"
+  :starts                            => "Its first valid day, as 2027-01-07, or blank"
+  :expires                           => "Its last valid day, as 2027-01-07, or blank if it's perpetual"
+  :count                             => "How many licenses were bought"
+  :id or :used or :unused or :status => none
+}
+
+pub table installation_hint(column: InstallationColumn) -> Str? {
+  :product                            => "The product, as the purchases name it"
+  :edition                            => "One edition, such as Standard"
+  :release                            => "One release, such as 2019, 8.10 or 2012 R2"
+  :subsidiary                         => "The company where it's installed"
+  :count                              => "How many are installed"
+  :id or :covered or :short or :group => none
+}
