@@ -1,10 +1,21 @@
 // The state of the interface, and what the auditor can do to it. It knows nothing of the screen or
 // of files.
+part editing
+
 import ./audit { Audit }
+import ./cells { Refusal, refuse }
 import ./coverage { Coverage }
-import ./sheets { Sheet, Table }
+import ./sheets { InstallationColumn, PurchaseColumn, Sheet, Table }
+
+// Each step of undo holds a copy of the audit.
+const max_undo_steps = 200
 
 pub data Cursor { row: Size = 0, column: Size = 1 }
+
+// An audit to go back to, and the place where it was changed.
+type Version { audit: Frozen<Audit>, sheet: Sheet, cursor: Cursor }
+
+pub data Notice { text: Text, is_problem: Bool = false }
 
 // The state is copied at every key, so its large parts are Frozen.
 pub type App {
@@ -14,6 +25,12 @@ pub type App {
   pub readonly table: Frozen<Table>,
   // One for each sheet. Its row is 0 if the sheet is empty.
   cursors: [Cursor; 3] = [Cursor {}; 3],
+  // What's being typed. The cursor stays where it is until this is entered or dropped.
+  pub entry: Entry? = none,
+  // Shown until the next key.
+  pub notice: Notice? = none,
+  earlier: List<Version> = [],
+  undone: List<Version> = [],
 }
 
 pub fn App.new(take audit: Audit) -> App {
@@ -26,6 +43,7 @@ pub fn App.cursor(self) -> Cursor { @cursors[Int(@sheet)] }
 pub fn App.has_rows(self) -> Bool { not @table.rows.is_empty() }
 
 pub fn App.open_sheet(edit self, sheet: Sheet) {
+  if @entry is not none { return }
   @sheet = sheet
   @table = Frozen.of(sheet.tabulate(@coverage.value))
   @select_row(@cursor().row)
@@ -33,9 +51,50 @@ pub fn App.open_sheet(edit self, sheet: Sheet) {
 
 // The cursor stops at the edges of the table.
 pub fn App.select_row(edit self, row: Int) {
+  if @entry is not none { return }
   @cursors[Int(@sheet)].row = row.clamp(0, max(@table.rows.size - 1, 0))
 }
 
 pub fn App.select_column(edit self, column: Int) {
+  if @entry is not none { return }
   @cursors[Int(@sheet)].column = column.clamp(0, @table.headings.size - 1)
+}
+
+pub fn App.tell(edit self, text: Str) { @notice = Notice { text } }
+
+pub fn App.warn(edit self, text: Str) { @notice = Notice { text, is_problem: true } }
+
+fn App.version(self) -> Version {
+  Version { audit: Frozen.of(copy @coverage.audit), sheet: @sheet, cursor: @cursor() }
+}
+
+// Every edit comes through here, so each can be undone and is followed by a new allocation.
+fn App.change_to(edit self, take audit: Audit) {
+  if audit == @coverage.audit { return }
+  @earlier.push(@version())
+  if @earlier.size > max_undo_steps { _ = @earlier.remove(0) }
+  @undone.clear()
+  @coverage = Frozen.of(Coverage(audit))
+  @open_sheet(@sheet)
+}
+
+// Returns the version that it leaves.
+fn App.go_to(edit self, version: Version) -> Version {
+  left = Version { ..version, audit: Frozen.of(copy @coverage.audit) }
+  @coverage = Frozen.of(Coverage(version.audit.value))
+  @cursors[Int(version.sheet)] = version.cursor
+  @open_sheet(version.sheet)
+  left
+}
+
+pub fn App.undo(edit self) {
+  version = @earlier.pop() else return @warn("There's nothing to undo.")
+  left = @go_to(version)
+  @undone.push(left)
+}
+
+pub fn App.redo(edit self) {
+  version = @undone.pop() else return @warn("There's nothing to redo.")
+  left = @go_to(version)
+  @earlier.push(left)
 }

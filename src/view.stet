@@ -14,13 +14,41 @@ pub const theme = ui.Theme {
 
 // This runs again after every key, so the state only changes inside a handler.
 pub fn show(edit app: App) {
+  ui.intercept_keys(_ => {
+    app.notice = none
+    false
+  })
+
   totals(app.coverage.value)
   sheet_tabs(edit app)
   ui.separator()
   grid.show(edit app)
-  cell_bar(app)
-  if ui.is_pressed(:char('q'), help: "quit") { ui.quit() }
-  ui.key_help()
+  if app.entry is none {
+    cell_bar(app)
+    shortcuts(edit app)
+  } else {
+    entry_bar(edit app)
+  }
+
+  status_line(app)
+}
+
+fn shortcuts(edit app: App) {
+  if ui.is_pressed(:enter) { app.edit_cell() }
+  if ui.is_pressed(:char('t')) { app.edit_date() }
+  if ui.is_pressed(:char('u')) { app.undo() }
+  if ui.is_pressed(:char('r')) { app.redo() }
+  if ui.is_pressed(:char('q')) { ui.quit() }
+}
+
+fn status_line(app: App) {
+  if app.notice is some(notice) {
+    ui.text(notice.text, style: Style { color: if notice.is_problem { :red } else { :green } })
+  } else if app.entry is some(entry) {
+    ui.label(entry.hint, style: Style { dim: true })
+  } else {
+    ui.label("Enter edit  t audit date  u undo  q quit", style: Style { dim: true })
+  }
 }
 
 fn totals(coverage: Coverage) {
@@ -64,10 +92,34 @@ fn pin_warning(coverage: Coverage) -> Text {
 
 // Shows the cursor's cell in full, since the grid may have cut it.
 fn cell_bar(app: App) {
-  row = app.table.rows.get(app.cursor().row) else return ui.label("")
-  column = app.cursor().column
+  if not app.has_rows() { return ui.label("") }
   ui.row(gap: 1, () => {
-    ui.label("{row.cells[0]} {app.table.headings[column].title}:", style: Style { color: :cyan })
-    ui.label(row.cells[column], width: :fill)
+    ui.label("{app.cell_name()}:", style: Style { color: :cyan })
+    ui.label(app.cell_text(), width: :fill)
   })
+}
+
+fn entry_bar(edit app: App) {
+  edit entry = app.entry else return
+  var is_entered = false, is_tabbed = false
+  ui.intercept_keys(event => {
+    // As in a spreadsheet, typing replaces the old value, and a key such as Left or End keeps it.
+    if entry.is_untouched and event is :key(:char(_), :plain) | :paste(_) { entry.draft.clear() }
+    entry.is_untouched = false
+    is_tabbed = event is :key(:tab, :plain)
+    is_tabbed
+  })
+
+  ui.row(gap: 1, () => {
+    ui.label("{entry.title}:", style: Style { color: :cyan, bold: true, reverse: true })
+    ui.row(width: :fill, style: Style { underline: entry.is_untouched }, () => {
+      is_entered = ui.text_input("entry", edit entry.draft)
+    })
+  })
+
+  // Nothing else may take the focus while there's an entry.
+  if not ui.has_focus("entry") { ui.focus("entry") }
+  if ui.is_pressed(:escape) { app.entry = none }
+  if is_entered { app.enter() }
+  if is_tabbed { app.enter_and_go_on() }
 }

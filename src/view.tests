@@ -67,3 +67,61 @@ test "pins that cost coverage or can't hold are pointed out" {
   audit.set_pin(pin(3, 2, 1))
   expect Screen(audit).shows("1 pin suspended, pins cost 3")
 }
+
+test "typing replaces a cell, and the allocation follows" {
+  var screen = Screen(sample())
+  screen.press("2{right.repeat(7)}\r")
+  expect screen.shows("P1 Count: 1500") and screen.shows("How many licenses")
+  screen.press("1,502\r")
+  expect screen.shows("Short 0") and screen.shows("P1 Count: 1502")
+
+  // The grid has the keys again.
+  screen.press(down)
+  expect screen.shows("P2 Count: 4")
+}
+
+test "End keeps the old value to add to, and Esc drops an entry" {
+  var screen = Screen(sample())
+  screen.press("\r\x1b[F quad\r")
+  expect screen.shows("I1 Product: DB quad") and not screen.session.has_quit()
+  screen.press("\rOS\x1b")
+  expect screen.shows("I1 Product: DB quad")
+}
+
+test "a value that's refused stays to be corrected, and changes nothing" {
+  var screen = Screen(sample())
+  screen.press("{right.repeat(4)}\r4x\t")
+  expect screen.shows("A count is a whole number") and screen.app.coverage.audit == sample()
+  screen.press("\x7f0\r")
+  expect screen.shows("I1 Count: 40") and not screen.shows("A count is")
+}
+
+test "a click or an arrow can't move an entry to another cell" {
+  var screen = Screen(sample())
+  screen.press("\rOS\x1b[<0;13;6M\x1b[<0;22;2M{down}X\r")
+  expect screen.app.coverage.audit.installations.map(row => "{row.product}") == ["OSX", "DB"]
+}
+
+test "Tab goes on to the next cell, and stops after the last" {
+  var screen = Screen(sample())
+  screen.press("\r\tEnt\t2022\t미디어\t7\t")
+  expect screen.shows("I1 DB Ent 2022 미디어 7") and screen.app.entry is none
+}
+
+test "a calculated cell can't be edited" {
+  var screen = Screen(sample())
+  screen.press("{right.repeat(6)}\r")
+  expect screen.shows("filled in for you") and screen.app.entry is none
+}
+
+test "the audit date decides which licenses count, and changes can be undone and redone" {
+  var screen = Screen(sample())
+  screen.press("t2026-12-31\r")
+  expect screen.shows("Audit date 2026-12-31") and screen.shows("Short 0")
+  screen.press("u")
+  expect screen.shows("Short 2") and screen.app.coverage.audit == sample()
+  screen.press("u")
+  expect screen.shows("nothing to undo")
+  screen.press("r")
+  expect screen.shows("Short 0")
+}

@@ -1,0 +1,83 @@
+// Typing a new value for a cell or for the audit date.
+part of app
+
+pub type Target = cell | audit_date
+
+// `draft` starts as the old value.
+pub data Entry { target: Target, title: Text, hint: Text, draft: Text, is_untouched: Bool = true }
+
+// Returns a name such as "P3 Editions" for the cursor's cell.
+pub fn App.cell_name(self) -> Text {
+  "{@table.rows[@cursor().row].cells[0]} {@table.headings[@cursor().column].title}"
+}
+
+pub fn App.cell_text(self) -> Str { @table.rows[@cursor().row].cells[@cursor().column] }
+
+fn App.hint(self, column: Size) -> Text? {
+  match @sheet {
+    :installations => cells.installation_hint(InstallationColumn.all[column])
+    :purchases => cells.purchase_hint(PurchaseColumn.all[column])
+    :allocation => none
+  }
+}
+
+pub fn App.edit_cell(edit self) {
+  if not @has_rows() { return }
+  hint = @hint(@cursor().column) else return @warn(cells.calculated)
+  @entry = Entry { target: :cell, title: @cell_name(), hint, draft: @cell_text() }
+}
+
+pub fn App.edit_date(edit self) {
+  @entry = Entry {
+    target: :audit_date,
+    title: "Audit date",
+    hint: "The day on which licenses have to be valid, as 2027-01-07",
+    draft: "{@coverage.audit.date}",
+  }
+}
+
+// Applies the entry. If it's refused, it stays open to be corrected.
+pub fn App.enter(edit self) {
+  entry = @entry else return
+  audit = @with_entry(entry) catch refusal { return @warn(refusal.message) }
+  @entry = none
+  @change_to(audit)
+}
+
+// Applies the entry, and starts on the cell to its right if that can be edited.
+pub fn App.enter_and_go_on(edit self) {
+  is_cell = @entry?.target == :cell
+  @enter()
+  next = @cursor().column + 1
+  if is_cell and @entry is none and next < @table.headings.size and @hint(next) is not none {
+    @select_column(next)
+    @edit_cell()
+  }
+}
+
+fn App.with_entry(self, entry: Entry) -> Audit {
+  var audit = copy @coverage.audit
+  match entry.target {
+    :cell => @set_cell(edit audit, entry.draft)
+    :audit_date => audit.date = cells.read_date(entry.draft)
+  }
+
+  audit
+}
+
+fn App.set_cell(self, edit audit: Audit, typed: Str) {
+  cursor = @cursor()
+  match @sheet {
+    :installations => {
+      var row = copy audit.installations[cursor.row]
+      cells.set_installation(edit row, InstallationColumn.all[cursor.column], typed)
+      audit.replace_installation(cursor.row, row)
+    }
+    :purchases => {
+      var row = copy audit.purchases[cursor.row]
+      cells.set_purchase(edit row, PurchaseColumn.all[cursor.column], typed)
+      audit.replace_purchase(cursor.row, row)
+    }
+    :allocation => refuse(cells.calculated)
+  }
+}
