@@ -29,6 +29,10 @@ pub type App {
   pub entry: Entry? = none,
   // Shown until the next key.
   pub notice: Notice? = none,
+  // Goes up whenever the audit changes.
+  pub readonly revision: Int = 0,
+  // Why the latest changes aren't in the file, if a save has failed.
+  pub save_failure: Text? = none,
   earlier: List<Version> = [],
   undone: List<Version> = [],
 }
@@ -68,20 +72,25 @@ fn App.version(self) -> Version {
   Version { audit: Frozen.of(copy @coverage.audit), sheet: @sheet, cursor: @cursor() }
 }
 
+fn App.recalculate(edit self, take audit: Audit) {
+  @coverage = Frozen.of(Coverage(audit))
+  @revision += 1
+}
+
 // Every edit comes through here, so each can be undone and is followed by a new allocation.
 fn App.change_to(edit self, take audit: Audit) {
   if audit == @coverage.audit { return }
   @earlier.push(@version())
   if @earlier.size > max_undo_steps { _ = @earlier.remove(0) }
   @undone.clear()
-  @coverage = Frozen.of(Coverage(audit))
+  @recalculate(audit)
   @open_sheet(@sheet)
 }
 
 // Returns the version that it leaves.
 fn App.go_to(edit self, version: Version) -> Version {
   left = Version { ..version, audit: Frozen.of(copy @coverage.audit) }
-  @coverage = Frozen.of(Coverage(version.audit.value))
+  @recalculate(version.audit.value)
   @cursors[Int(version.sheet)] = version.cursor
   @open_sheet(version.sheet)
   left

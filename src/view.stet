@@ -20,6 +20,10 @@ pub fn show(edit app: App) {
   })
 
   totals(app.coverage.value)
+  if app.save_failure is some(reason) {
+    ui.text("NOT SAVED: {reason}", style: Style { color: :red, bold: true })
+  }
+
   sheet_tabs(edit app)
   ui.separator()
   grid.show(edit app)

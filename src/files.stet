@@ -1,0 +1,41 @@
+// The audit's file, and the new files that the program writes in the working folder.
+import file_changes { Snapshot }
+import io
+import ./audit { Audit }
+
+// Remembers what the file held, so that a save can't overwrite somebody else's work.
+pub type AuditFile { path: Path, known: Frozen<Snapshot> }
+
+// There's no audit if there's no file yet.
+pub fn open(path: Path) -> (AuditFile, Audit?) {
+  snapshot = file_changes.snapshot(path)
+  audit: Audit? = if snapshot.bytes is some(bytes) { Audit.from_saved(bytes) } else { none }
+  (AuditFile { path, known: Frozen.of(snapshot) }, audit)
+}
+
+pub fn AuditFile.save(edit self, audit: Audit) {
+  bytes = audit.to_saved().into_bytes()
+  written = Snapshot { bytes }
+  @known.replace_if_unchanged(@path, bytes) catch e {
+    // A save can fail after it has replaced the file. The next mustn't take that for a stranger's.
+    if file_changes.snapshot(@path).bytes == written.bytes { @known = Frozen.of(written) }
+    fail e
+  }
+
+  @known = Frozen.of(written)
+}
+
+// Saves a file under the first free name of stem.extension, stem-2.extension and so on, and returns
+// that name.
+pub fn save_numbered(stem: Str, extension: Str, contents: Str) -> Text {
+  var number = 1
+  loop {
+    name = if number == 1 { "{stem}.{extension}" } else { "{stem}-{number}.{extension}" }
+    io.save_new("./{name}", contents) catch io.Error { reason: :exists, .. } {
+      number += 1
+      continue
+    }
+
+    return name
+  }
+}
