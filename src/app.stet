@@ -1,8 +1,8 @@
 // The state of the interface, and what the auditor can do to it. It knows nothing of the screen or
 // of files.
-part editing
+part editing, rows
 
-import ./audit { Audit }
+import ./audit { Audit, Installation, Purchase }
 import ./cells { Refusal, refuse }
 import ./coverage { Coverage }
 import ./sheets { InstallationColumn, PurchaseColumn, Sheet, Table }

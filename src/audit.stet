@@ -29,6 +29,18 @@ pub data Purchase {
   count: Count,
 }
 
+pub fn Purchase.blank() -> Purchase {
+  Purchase {
+    id: PurchaseId(0),
+    reference: Name(""),
+    product: Name(""),
+    editions: :unrestricted,
+    releases: :unrestricted,
+    subsidiaries: :unrestricted,
+    count: 0,
+  }
+}
+
 // Some installations that are alike.
 pub data Installation {
   id: InstallationId,
@@ -37,6 +49,17 @@ pub data Installation {
   release: Release,
   subsidiary: Name,
   count: Count,
+}
+
+pub fn Installation.blank() -> Installation {
+  Installation {
+    id: InstallationId(0),
+    product: Name(""),
+    edition: Name(""),
+    release: Release.unknown(),
+    subsidiary: Name(""),
+    count: 0,
+  }
 }
 
 // So many of a purchase's licenses, each covering one of a row's installations.

@@ -1,5 +1,6 @@
 // The three tables, as rows of text for the screen and for the evidence.
 import time { Date }
+import unicode
 import extra/tui
 import ./audit { Installation, Purchase }
 import ./coverage { Coverage, Link, group_label }
@@ -77,6 +78,32 @@ fn Table.new(take headings: List<Heading>, take rows: List<Row>) -> Table {
   }
 
   Table { headings, rows, widths }
+}
+
+// Returns the position that each row would have if the table were sorted by this column. Rows that
+// tie keep their order.
+pub fn Table.ranks(self, column: Size, is_descending: Bool) -> List<Int> {
+  keys = @rows.map(row => sort_key(row.cells[column]))
+  var order = List.filled_by(keys.size, row => row)
+  order.sort_with((a, b) => if is_descending { keys[a] > keys[b] } else { keys[a] < keys[b] })
+
+  var ranks = List.filled(order.size, 0)
+  for rank, row in order { ranks[row] = rank }
+  ranks
+}
+
+// Each run of digits follows its length, so that P9 comes before P10, and 8.9 before 8.10.
+fn sort_key(cell: Str) -> List<(Text, Int, Text)> {
+  key = unicode.name_key(cell)
+  var parts = List<(Text, Int, Text)>(), rest = key[..]
+  while not rest.is_empty() {
+    (words, after_words) = unicode.split_prefix_where(rest, c => not c.is_digit())
+    (digits, after_digits) = unicode.split_prefix_where(after_words, c => c.is_digit())
+    parts.push((words, digits.size, digits))
+    rest = after_digits
+  }
+
+  parts
 }
 
 pub fn Sheet.tabulate(self, coverage: Coverage) -> Table {

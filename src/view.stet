@@ -39,6 +39,13 @@ pub fn show(edit app: App) {
 
 fn shortcuts(edit app: App) {
   if ui.is_pressed(:enter) { app.edit_cell() }
+  if ui.is_pressed(:char('a')) { app.add_row() }
+  if ui.is_pressed(:char('c')) { app.copy_row() }
+  if ui.is_pressed(:char('d')) { app.delete_row() }
+  if ui.is_pressed(:char('[')) { app.move_row(-1) }
+  if ui.is_pressed(:char(']')) { app.move_row(1) }
+  if ui.is_pressed(:char('s')) { app.sort_rows(is_descending: false) }
+  if ui.is_pressed(:char('S')) { app.sort_rows(is_descending: true) }
   if ui.is_pressed(:char('t')) { app.edit_date() }
   if ui.is_pressed(:char('u')) { app.undo() }
   if ui.is_pressed(:char('r')) { app.redo() }
@@ -51,7 +58,9 @@ fn status_line(app: App) {
   } else if app.entry is some(entry) {
     ui.label(entry.hint, style: Style { dim: true })
   } else {
-    ui.label("Enter edit  t audit date  u undo  q quit", style: Style { dim: true })
+    ui.label("Enter edit  a add  d delete  t audit date  u undo  q quit", style: Style {
+      dim: true,
+    })
   }
 }
 

@@ -125,3 +125,40 @@ test "the audit date decides which licenses count, and changes can be undone and
   screen.press("r")
   expect screen.shows("Short 0")
 }
+
+test "an audit can be typed in from nothing" {
+  var screen = Screen(audit_of([], []))
+  screen.press("aSQL Server\tStandard\t2016\t본사\t10\t")
+  expect screen.shows("Installed 10 Covered 0 Short 10")
+  screen.press("2aPO-1\tsql server\tStandard, Enterprise\t..2019\t\t\t2027.12.31\t8\t")
+  expect screen.shows("Installed 10 Covered 8 Short 2")
+}
+
+test "a copy adds no licenses, and a deleted row comes back with its pins" {
+  var audit = sample()
+  audit.set_pin(pin(1, 1, 3))
+  var screen = Screen(audit)
+  screen.press("2c")
+  expect screen.shows("P4 DB Std, Ent * * 0") and screen.shows("Short 5")
+  screen.press("{up}d")
+  expect screen.shows("Deleted P1 and its 1 pin") and screen.shows("Short 1,502")
+  screen.press("1uu")
+  expect screen.app.coverage.audit == audit and screen.app.sheet == :purchases
+}
+
+fn Screen.ids(self) -> Text { @app.table.rows.map(row => row.cells[0]).join(" ") }
+
+test "rows are moved and sorted, and the cursor follows its row" {
+  var screen = Screen(
+    audit_of(
+      [bought(3)],
+      [installed(10, release: "8.10"), installed(9, release: "8.9"), installed(10, release: "7")],
+    )
+  )
+  screen.press("]]]")
+  expect screen.ids() == "I2 I3 I1" and screen.shows("I1 Product")
+  screen.press("{right}{right}s")
+  expect screen.ids() == "I3 I2 I1"
+  screen.press("{right}{right}S")
+  expect screen.ids() == "I3 I1 I2" and screen.shows("I1 Count") and screen.shows("Short 26")
+}

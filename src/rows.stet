@@ -1,0 +1,90 @@
+// Adding, removing and reordering rows.
+part of app
+
+const calculated_sheet = "This sheet is calculated. Change the rows of sheets 1 and 2."
+
+// Adds a row below the cursor, and starts on its first cell. It has a count of 0, so it changes no
+// result until it's been filled in.
+pub fn App.add_row(edit self) {
+  at = if @has_rows() { @cursor().row + 1 } else { 0 }
+  var audit = copy @coverage.audit
+  match @sheet {
+    :installations => _ = audit.insert_installation(at, Installation.blank())
+    :purchases => _ = audit.insert_purchase(at, Purchase.blank())
+    :allocation => return @warn(calculated_sheet)
+  }
+
+  @change_to(audit)
+  @select_row(at)
+  @select_column(1)
+  @edit_cell()
+}
+
+// The copy has a count of 0, so that a stray key can't double a purchase.
+pub fn App.copy_row(edit self) {
+  if not @has_rows() { return }
+  at = @cursor().row
+  var audit = copy @coverage.audit
+  match @sheet {
+    :installations =>
+      _ = audit.insert_installation(at + 1, Installation { ..audit.installations[at], count: 0 })
+    :purchases => _ = audit.insert_purchase(at + 1, Purchase { ..audit.purchases[at], count: 0 })
+    :allocation => return @warn(calculated_sheet)
+  }
+
+  @change_to(audit)
+  @select_row(at + 1)
+  @tell("Copied, with a count of 0.")
+}
+
+pub fn App.delete_row(edit self) {
+  if not @has_rows() { return }
+  at = @cursor().row
+  var audit = copy @coverage.audit
+  match @sheet {
+    :installations => audit.remove_installation(at)
+    :purchases => audit.remove_purchase(at)
+    :allocation => return @warn(calculated_sheet)
+  }
+
+  pins = @coverage.audit.pins.size - audit.pins.size
+  with_pins = if pins > 0 { " and its {pins.with_noun("pin", "pins")}" } else { "" }
+  @tell("Deleted {@table.rows[at].cells[0]}{with_pins}. Press u to undo.")
+  @change_to(audit)
+}
+
+pub fn App.move_row(edit self, step: Int) {
+  (from, to) = (@cursor().row, @cursor().row + step)
+  if not 0 <= to < @table.rows.size { return }
+  var audit = copy @coverage.audit
+  match @sheet {
+    :installations => audit.swap_installations(from, to)
+    :purchases => audit.swap_purchases(from, to)
+    :allocation => return @warn(calculated_sheet)
+  }
+
+  @change_to(audit)
+  @select_row(to)
+}
+
+// Sorts by the cursor's column, which stays on its row.
+pub fn App.sort_rows(edit self, is_descending: Bool) {
+  if not @has_rows() { return }
+  cursor = @cursor()
+  ranks = @table.ranks(cursor.column, is_descending)
+  var audit = copy @coverage.audit
+  match @sheet {
+    :installations => audit.sort_installations(by_id(audit.installations.map(row => row.id), ranks))
+    :purchases => audit.sort_purchases(by_id(audit.purchases.map(row => row.id), ranks))
+    :allocation => return @warn(calculated_sheet)
+  }
+
+  @change_to(audit)
+  @select_row(ranks[cursor.row])
+}
+
+fn by_id<Id: Key + Copy + Owned>(ids: [Id], ranks: [Int]) -> Map<Id, Int> {
+  var by_id = Map<Id, Int>()
+  for position, id in ids { by_id[id] = ranks[position] }
+  by_id
+}
