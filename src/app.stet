@@ -5,6 +5,7 @@ part editing, rows
 import ./audit { Audit, Installation, Purchase }
 import ./cells { Refusal, refuse }
 import ./coverage { Coverage }
+import ./explain { Explanation }
 import ./sheets { InstallationColumn, PurchaseColumn, Sheet, Table }
 
 // Each step of undo holds a copy of the audit.
@@ -62,6 +63,31 @@ pub fn App.select_row(edit self, row: Int) {
 pub fn App.select_column(edit self, column: Int) {
   if @entry is not none { return }
   @cursors[Int(@sheet)].column = column.clamp(0, @table.headings.size - 1)
+}
+
+pub fn App.explanation(self) -> Explanation? {
+  if not @has_rows() { return none }
+  coverage = @coverage.value
+  at = @cursor().row
+  match @sheet {
+    :installations => explain.installation(coverage, coverage.audit.installations[at])
+    :purchases => explain.purchase(coverage, coverage.audit.purchases[at])
+    :allocation =>
+      explain.installation(coverage, coverage.audit.installation(coverage.links[at].installation))
+  }
+}
+
+// Moves to the next installation that's short, and from the last round to the first.
+pub fn App.next_shortage(edit self) {
+  start = if @sheet is :installations { @cursor().row + 1 } else { 0 }
+  var shortages = List<Int>()
+  for at, row in @coverage.audit.installations {
+    if @coverage.short(row) > 0 { shortages.push(at) }
+  }
+
+  first = shortages.first() else return @tell("Every installation is covered.")
+  @open_sheet(:installations)
+  @select_row(shortages.first_where(at => at >= start) else first)
 }
 
 pub fn App.tell(edit self, text: Str) { @notice = Notice { text } }

@@ -135,3 +135,17 @@ pub fn ReleaseTerm.permits(self, release: Release) -> Bool {
     :only(spans) => spans.any(span => span.includes(release))
   }
 }
+
+// Spells the term out, so that the auditor can see how it was understood.
+pub fn ReleaseTerm.in_words(self) -> Text {
+  :only(spans) = self else return "any release"
+  spans
+    .map(span => match span {
+      :exactly(release) => "{release} only"
+      :range(some(oldest), some(newest)) => "{oldest} to {newest}"
+      :range(none, some(newest)) => "{newest} and older"
+      :range(some(oldest), none) => "{oldest} and newer"
+      :range(none, none) => "any numbered release"
+    })
+    .join(" or ")
+}

@@ -27,13 +27,9 @@ pub fn show(edit app: App) {
   sheet_tabs(edit app)
   ui.separator()
   grid.show(edit app)
-  if app.entry is none {
-    cell_bar(app)
-    shortcuts(edit app)
-  } else {
-    entry_bar(edit app)
-  }
-
+  if app.entry is none { cell_bar(app) } else { entry_bar(edit app) }
+  explanation_panel(app)
+  if app.entry is none { shortcuts(edit app) }
   status_line(app)
 }
 
@@ -46,10 +42,32 @@ fn shortcuts(edit app: App) {
   if ui.is_pressed(:char(']')) { app.move_row(1) }
   if ui.is_pressed(:char('s')) { app.sort_rows(is_descending: false) }
   if ui.is_pressed(:char('S')) { app.sort_rows(is_descending: true) }
+  if ui.is_pressed(:char('n')) { app.next_shortage() }
   if ui.is_pressed(:char('t')) { app.edit_date() }
   if ui.is_pressed(:char('u')) { app.undo() }
   if ui.is_pressed(:char('r')) { app.redo() }
   if ui.is_pressed(:char('q')) { ui.quit() }
+}
+
+// Tab moves the focus here, to give a long explanation more room and to scroll it.
+fn explanation_panel(app: App) {
+  explanation = app.explanation() else return ui.panel("", () => ui.text(empty_sheet(app.sheet)))
+  lines = explanation.lines
+  height: ui.Length = :percent(if ui.has_focus("explanation") { 70 } else { 45 })
+  ui.panel(explanation.title, height: height, () => ui.component(explanation.title, () => {
+    ui.scroll_list("explanation", lines.size, at => {
+      ui.text(lines[at].text, style: Style {
+        ..tone_style(lines[at].tone),
+        bold: lines[at].is_heading,
+      })
+    })
+  }))
+}
+
+table empty_sheet(sheet: Sheet) -> Str {
+  :installations => "No installations yet. Press a to add a row, or 2 for the purchases."
+  :purchases     => "No purchases yet. Press a to add a row, or 1 for the installations."
+  :allocation    => "No license covers an installation yet."
 }
 
 fn status_line(app: App) {
@@ -58,7 +76,7 @@ fn status_line(app: App) {
   } else if app.entry is some(entry) {
     ui.label(entry.hint, style: Style { dim: true })
   } else {
-    ui.label("Enter edit  a add  d delete  t audit date  u undo  q quit", style: Style {
+    ui.label("Enter edit  a add  n next shortage  t audit date  u undo  q quit", style: Style {
       dim: true,
     })
   }

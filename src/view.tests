@@ -162,3 +162,19 @@ test "rows are moved and sorted, and the cursor follows its row" {
   screen.press("{right}{right}S")
   expect screen.ids() == "I3 I1 I2" and screen.shows("I1 Count") and screen.shows("Short 26")
 }
+
+test "selecting a shortage shows its group" {
+  var screen = Screen(sample())
+  expect not screen.shows("Group G1")
+  screen.press(each(down, "n", "nn", "3n"))
+  expect screen.shows("Group G1 needs 1,502 licenses and has 1,500, so it's 2 short")
+}
+
+test "Tab lets a long explanation be scrolled, and Tab goes back" {
+  var screen = Screen(audit_of([bought(1), bought(5, "Ent")], List.filled(40, installed(1))))
+  expect not screen.shows("can't help")
+  screen.press("\t\x1b[F")
+  expect screen.shows("P2 (5 unused): it doesn't permit this edition")
+  screen.press("\t{down}")
+  expect screen.shows("I2 Product") and screen.shows("Group G1 needs 40")
+}
