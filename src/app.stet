@@ -1,12 +1,13 @@
 // The state of the interface, and what the auditor can do to it. It knows nothing of the screen or
 // of files.
-part editing, rows
+part editing, pinning, rows
 
-import ./audit { Audit, Installation, Purchase }
+import ./audit { Assignment, Audit, Count, Installation, InstallationId, Purchase, PurchaseId }
 import ./cells { Refusal, refuse }
-import ./coverage { Coverage }
+import ./coverage { Coverage, Link }
 import ./explain { Explanation }
-import ./sheets { InstallationColumn, PurchaseColumn, Sheet, Table }
+import ./pins
+import ./sheets { InstallationColumn, LinkColumn, PurchaseColumn, Sheet, Table }
 
 // Each step of undo holds a copy of the audit.
 const max_undo_steps = 200
@@ -28,6 +29,7 @@ pub type App {
   cursors: [Cursor; 3] = [Cursor {}; 3],
   // What's being typed. The cursor stays where it is until this is entered or dropped.
   pub entry: Entry? = none,
+  pub pin_choice: PinChoice? = none,
   // Shown until the next key.
   pub notice: Notice? = none,
   // Goes up whenever the audit changes.

@@ -1,7 +1,7 @@
-// Typing a new value for a cell or for the audit date.
+// Typing a new value for a cell, the audit date or a pin.
 part of app
 
-pub type Target = cell | audit_date
+pub type Target = cell | audit_date | pin(Link)
 
 // `draft` starts as the old value.
 pub data Entry { target: Target, title: Text, hint: Text, draft: Text, is_untouched: Bool = true }
@@ -23,6 +23,7 @@ fn App.hint(self, column: Size) -> Text? {
 
 pub fn App.edit_cell(edit self) {
   if not @has_rows() { return }
+  if @sheet is :allocation and LinkColumn.all[@cursor().column] is :pinned { return @start_pin() }
   hint = @hint(@cursor().column) else return @warn(cells.calculated)
   @entry = Entry { target: :cell, title: @cell_name(), hint, draft: @cell_text() }
 }
@@ -60,6 +61,7 @@ fn App.with_entry(self, entry: Entry) -> Audit {
   match entry.target {
     :cell => @set_cell(edit audit, entry.draft)
     :audit_date => audit.date = cells.read_date(entry.draft)
+    :pin(link) => set_pin(edit audit, link, cells.read_count(entry.draft))
   }
 
   audit

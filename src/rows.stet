@@ -44,11 +44,11 @@ pub fn App.delete_row(edit self) {
   match @sheet {
     :installations => audit.remove_installation(at)
     :purchases => audit.remove_purchase(at)
-    :allocation => return @warn(calculated_sheet)
+    :allocation => return @remove_pin()
   }
 
-  pins = @coverage.audit.pins.size - audit.pins.size
-  with_pins = if pins > 0 { " and its {pins.with_noun("pin", "pins")}" } else { "" }
+  lost = @coverage.audit.pins.size - audit.pins.size
+  with_pins = if lost > 0 { " and its {lost.with_noun("pin", "pins")}" } else { "" }
   @tell("Deleted {@table.rows[at].cells[0]}{with_pins}. Press u to undo.")
   @change_to(audit)
 }

@@ -31,6 +31,7 @@ pub fn show(edit app: App) {
   explanation_panel(app)
   if app.entry is none { shortcuts(edit app) }
   status_line(app)
+  pin_dialog(edit app)
 }
 
 fn shortcuts(edit app: App) {
@@ -43,6 +44,7 @@ fn shortcuts(edit app: App) {
   if ui.is_pressed(:char('s')) { app.sort_rows(is_descending: false) }
   if ui.is_pressed(:char('S')) { app.sort_rows(is_descending: true) }
   if ui.is_pressed(:char('n')) { app.next_shortage() }
+  if ui.is_pressed(:char('p')) { app.start_pin() }
   if ui.is_pressed(:char('t')) { app.edit_date() }
   if ui.is_pressed(:char('u')) { app.undo() }
   if ui.is_pressed(:char('r')) { app.redo() }
@@ -64,6 +66,31 @@ fn explanation_panel(app: App) {
   }))
 }
 
+fn pin_dialog(edit app: App) {
+  edit choice = app.pin_choice else return
+  var is_chosen = false, is_canceled = false
+  title = "Pin licenses to {choice.installation.label()} from"
+  ui.dialog("pin", title, width: :percent(90), () => {
+    (options, selected) = (choice.options, choice.selected)
+    choice.selected = ui.list(
+      "purchases",
+      options.size,
+      selected,
+      height: :fixed(min(options.size, 10)),
+      at => {
+        ui.label(options[at].description, style: Style { reverse: at == selected })
+      },
+    )
+
+    is_chosen = ui.is_pressed(:enter, help: "choose")
+    is_canceled = ui.is_pressed(:escape, help: "cancel")
+    ui.key_help()
+  })
+
+  if is_chosen { app.choose_pin() }
+  if is_canceled { app.pin_choice = none }
+}
+
 table empty_sheet(sheet: Sheet) -> Str {
   :installations => "No installations yet. Press a to add a row, or 2 for the purchases."
   :purchases     => "No purchases yet. Press a to add a row, or 1 for the installations."
@@ -76,7 +103,7 @@ fn status_line(app: App) {
   } else if app.entry is some(entry) {
     ui.label(entry.hint, style: Style { dim: true })
   } else {
-    ui.label("Enter edit  a add  n next shortage  t audit date  u undo  q quit", style: Style {
+    ui.label("Enter edit  a add  n next shortage  p pin  u undo  q quit", style: Style {
       dim: true,
     })
   }

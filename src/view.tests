@@ -178,3 +178,34 @@ test "Tab lets a long explanation be scrolled, and Tab goes back" {
   screen.press("\t{down}")
   expect screen.shows("I2 Product") and screen.shows("Group G1 needs 40")
 }
+
+test "a pin is chosen from the purchases that allow the row" {
+  var screen = Screen(sample())
+  screen.press("p")
+  expect screen.shows("P1: has 1,500") and screen.shows("P2: has 4") and not screen.shows("P3: has")
+  screen.press("\r3\r")
+  expect screen.app.coverage.audit.pins == [pin(1, 1, 3)]
+  expect screen.shows("Short 5") and screen.shows("pins cost 3")
+  screen.press(down)
+  expect screen.shows("I2 Product")
+}
+
+test "a pin that would overdraw a row is refused" {
+  var screen = Screen(sample())
+  screen.press("p{down}\r\r")
+  expect screen.app.coverage.audit.pins == [pin(2, 1, 4)]
+  screen.press("p\r1\r")
+  expect screen.shows("can't hold: more are pinned than are installed")
+  expect screen.app.coverage.audit.pins == [pin(2, 1, 4)]
+}
+
+test "the allocation sheet sets, lowers and removes pins" {
+  var screen =
+    Screen(audit_of([bought(4)], [installed(5), installed(5)], [pin(1, 1, 5), pin(1, 2, 5)]))
+  screen.press("3p3\r")
+  expect screen.shows("2 pins suspended")
+  screen.press("{down}{right.repeat(4)}\r1\r")
+  expect screen.app.coverage.allocation.pinned == [pin(1, 1, 3), pin(1, 2, 1)]
+  screen.press("d")
+  expect screen.app.coverage.audit.pins == [pin(1, 1, 3)]
+}
