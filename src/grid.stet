@@ -4,7 +4,7 @@ import extra/tui { Style }
 import ./app { App }
 import ./sheets { Kind, Table, Tone }
 
-// A column of words is cut to fit the screen, but no further than a date needs.
+// A column of words is cut to fit the screen, but no further than this.
 const narrowest_words = 10
 
 pub fn tone_style(tone: Tone) -> Style {

@@ -12,6 +12,7 @@ import zone
 import extra/term_ui as ui
 import ./app { App }
 import ./audit { Audit }
+import ./evidence
 import ./files { AuditFile }
 import ./view
 
@@ -53,8 +54,21 @@ fn State.save_changes(edit self) {
   @app.save_failure = none
 }
 
+fn export(edit app: App) {
+  coverage = app.coverage
+  name = files.save_numbered(
+    evidence.file_stem(coverage.value),
+    "csv",
+    evidence.to_csv(coverage.value),
+  ) catch e {
+    return app.warn("Not exported: {e}")
+  }
+
+  app.tell("Exported the evidence to {name}")
+}
+
 fn show(edit state: State) {
-  view.show(edit state.app)
+  view.show(edit state.app, export)
   if ui.has_changed("revision", "{state.app.revision}") { state.save_changes() }
   if state.app.save_failure is not none and ui.every("retry", retry_interval) {
     state.save_changes()

@@ -125,3 +125,33 @@ test "it says so if there's no terminal" with scenarios {
     expect result.exit_code == 1 and result.stderr.contains("can't use the terminal")
   })
 }
+
+fn evidence_has(file: Str, line: Str) -> Bool { (read_file(file) else "").lines().has(line) }
+
+test "each export has what's on the screen, and leaves earlier ones alone" with scenarios {
+  with_audit(() => {
+    program = launch()
+    press(program, "x", "evidence-2027-01-07.csv")
+    press(program, "{edit_count}9\rx", "evidence-2027-01-07-2.csv")
+    expect evidence_has("evidence-2027-01-07.csv", "Short,2")
+    expect evidence_has("evidence-2027-01-07-2.csv", "Short,4")
+  })
+}
+
+test "two exports at once get a file each" with scenarios {
+  with_audit(() => {
+    for program in [launch(), launch()] { program.type_text("x") }
+    wait(2s)
+    expect evidence_has("evidence-2027-01-07.csv", "Short,2")
+    expect evidence_has("evidence-2027-01-07-2.csv", "Short,2")
+  })
+}
+
+test "an export that fails says so, and leaves no part of a file" with scenarios {
+  with_audit(() => {
+    program = launch()
+    set_disk_fault(:full)
+    press(program, "x", "Not exported")
+    expect read_file("evidence-2027-01-07.csv") is none
+  })
+}

@@ -12,7 +12,7 @@ pub table Sheet | title: Str {
 }
 
 // A label is a letter and a number, such as P12.
-pub type Kind = label | words | number
+pub type Kind = label | words | number | date
 
 pub fn Kind.display(self, cell: Str) -> Text {
   if self is :number { cell.with_commas() } else { cell }
@@ -37,8 +37,8 @@ pub table PurchaseColumn | title: Str     | kind: Kind {
   editions               | "Editions"     | :words
   releases               | "Releases"     | :words
   subsidiaries           | "Subsidiaries" | :words
-  starts                 | "Starts"       | :words
-  expires                | "Expires"      | :words
+  starts                 | "Starts"       | :date
+  expires                | "Expires"      | :date
   count                  | "Count"        | :number
   used                   | "Used"         | :number
   unused                 | "Unused"       | :number

@@ -12,8 +12,9 @@ pub const theme = ui.Theme {
   inactive_selection: Style { bold: true },
 }
 
-// This runs again after every key, so the state only changes inside a handler.
-pub fn show(edit app: App) {
+// This runs again after every key, so the state only changes inside a handler. `export` writes
+// the evidence, since the view has no files.
+pub fn show(edit app: App, export: fn(edit App)) {
   ui.intercept_keys(_ => {
     app.notice = none
     false
@@ -29,12 +30,12 @@ pub fn show(edit app: App) {
   grid.show(edit app)
   if app.entry is none { cell_bar(app) } else { entry_bar(edit app) }
   explanation_panel(app)
-  if app.entry is none { shortcuts(edit app) }
+  if app.entry is none { shortcuts(edit app, export) }
   status_line(app)
   pin_dialog(edit app)
 }
 
-fn shortcuts(edit app: App) {
+fn shortcuts(edit app: App, export: fn(edit App)) {
   if ui.is_pressed(:enter) { app.edit_cell() }
   if ui.is_pressed(:char('a')) { app.add_row() }
   if ui.is_pressed(:char('c')) { app.copy_row() }
@@ -48,6 +49,7 @@ fn shortcuts(edit app: App) {
   if ui.is_pressed(:char('t')) { app.edit_date() }
   if ui.is_pressed(:char('u')) { app.undo() }
   if ui.is_pressed(:char('r')) { app.redo() }
+  if ui.is_pressed(:char('x')) { export(edit app) }
   if ui.is_pressed(:char('q')) { ui.quit() }
 }
 
@@ -103,7 +105,7 @@ fn status_line(app: App) {
   } else if app.entry is some(entry) {
     ui.label(entry.hint, style: Style { dim: true })
   } else {
-    ui.label("Enter edit  a add  n next shortage  p pin  u undo  q quit", style: Style {
+    ui.label("Enter edit  a add  n next shortage  p pin  x export  u undo  q quit", style: Style {
       dim: true,
     })
   }

@@ -17,7 +17,10 @@ fn Screen.new(audit: Audit, size: (Int, Int) = (80, 24)) -> Screen {
 fn Screen.press(edit self, keys: Str) {
   @session.send_keys(keys, uses_alt: false)
   var app = copy @app
-  frame = @session.render((edit provider) => with ui.View = edit provider { show(edit app) })
+  frame = @session.render((edit provider) => with ui.View = edit provider {
+    show(edit app, (edit shown) => shown.tell("Exported"))
+  })
+
   (@app, @text, @highlighted) = (app, frame.text(), ui.highlighted_text(frame))
 }
 

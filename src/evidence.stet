@@ -1,0 +1,67 @@
+// The allocation as a CSV file for a spreadsheet. It has the terms and the counts too, so that a
+// reader can check it with nothing else in hand.
+import csv
+import ./coverage { Coverage, group_label }
+import ./sheets { Kind, Sheet }
+
+// Without this mark, Excel reads Korean text in another encoding.
+const byte_order_mark = "\u{feff}"
+
+pub fn file_stem(coverage: Coverage) -> Text { "evidence-{coverage.audit.date}" }
+
+pub fn to_csv(coverage: Coverage) -> Text {
+  sections = [
+    summary(coverage),
+    sheet_section(coverage, :allocation),
+    groups_section(coverage),
+    sheet_section(coverage, :installations),
+    sheet_section(coverage, :purchases),
+  ]
+
+  byte_order_mark + sections.join("\r\n")
+}
+
+fn summary(coverage: Coverage) -> Text {
+  var out = csv.Writer.for_people(',')
+  out.write_row(["Software license coverage"])
+  out.write_row(["Audit date", "{coverage.audit.date}"])
+  out.write_row(["Installed", "{coverage.installed()}"])
+  out.write_row(["Covered", "{coverage.allocation.tally.total}"])
+  out.write_row(["Short", "{coverage.allocation.shortfall}"])
+  out.write_row(["Short because of pins", "{coverage.cost_of_pins}"])
+  out.write_row(["Suspended pins", "{coverage.suspended.size}"])
+  out.take_text()
+}
+
+fn groups_section(coverage: Coverage) -> Text {
+  var out = csv.Writer.for_people(',')
+  out.write_row(["Shortage groups (not counting what's pinned)"])
+  out.write_row(["Group", "Needed", "Available", "Short", "Installations", "Purchases"])
+  for position, group in coverage.groups {
+    out.write_row([
+      group_label(position),
+      "{group.needed}",
+      "{group.available}",
+      "{group.shortfall()}",
+      group.installations.map(id => id.label()).join(" "),
+      group.purchases.map(id => id.label()).join(" "),
+    ])
+  }
+
+  out.take_text()
+}
+
+fn sheet_section(coverage: Coverage, sheet: Sheet) -> Text {
+  table = sheet.tabulate(coverage)
+  var out = csv.Writer.for_people(',', table.headings.map(heading => cell_format(heading.kind)))
+  out.write_row([sheet.title])
+  out.write_row(table.headings.map(heading => heading.title))
+  for row in table.rows { out.write_row(row.cells) }
+  out.take_text()
+}
+
+// Words are marked where a spreadsheet would change them, as it would release 8.10 to 8.1.
+table cell_format(kind: Kind) -> csv.ColumnFormat {
+  :words                     => :words
+  :label or :number or :date => :general
+}
