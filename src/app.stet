@@ -30,6 +30,7 @@ pub type App {
   // What's being typed. The cursor stays where it is until this is entered or dropped.
   pub entry: Entry? = none,
   pub pin_choice: PinChoice? = none,
+  pub is_showing_help: Bool = false,
   // Shown until the next key.
   pub notice: Notice? = none,
   // Goes up whenever the audit changes.

@@ -39,7 +39,7 @@ fn add_group(edit explanation: Explanation, coverage: Coverage, position: Size) 
   group = coverage.groups[position]
   pinned = Tally(coverage.allocation.pinned)
   explanation.lines.push(Line {
-    text: "Group {group_label(position)} needs {licenses(group.needed)} and has {group.available.with_commas()}, so it's {group.shortfall().with_commas()} short however they're arranged.",
+    text: "Group {group_label(position)} is {group.shortfall().with_commas()} short at best: it needs {licenses(group.needed)} and has {group.available.with_commas()}.",
     tone: :short,
   })
 

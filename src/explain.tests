@@ -29,7 +29,7 @@ fn about_installation(at: Int) -> Text {
 
 test "a shortage shows its rivals, their licenses, and the purchases that can't help" {
   expect about_installation(1) == """
-    Group G1 needs 8 licenses and has 6, so it's 2 short however they're arranged.
+    Group G1 is 2 short at best: it needs 8 licenses and has 6.
     Competing installations
       I1 DB Std 2019 at 본사: needs 2 (besides 2 pinned), covered
       I2 DB Ent 2016 at 본사: needs 6, short 2

@@ -5,7 +5,10 @@ import ./app { App }
 import ./sheets { Kind, Table, Tone }
 
 // A column of words is cut to fit the screen, but no further than this.
-const narrowest_words = 10
+const narrowest_words = 12
+
+// If the table has to scroll anyway, its words get more room.
+const words_when_scrolling = 20
 
 pub fn tone_style(tone: Tone) -> Style {
   match tone {
@@ -77,17 +80,19 @@ fn total_width(widths: [Size]) -> Int { widths.sum() + widths.size - 1 }
 
 // Narrows the widest columns of words until the table fits, if it can.
 fn fit_widths(table: Table, room: Int) -> List<Size> {
-  var widths = List<Size>()
-  for widest in reverse narrowest_words..=max(room, narrowest_words) {
-    widths.clear()
-    for column, width in table.widths {
-      widths.push(if table.headings[column].kind is :words { min(width, widest) } else { width })
-    }
-
-    if total_width(widths) <= room { break }
+  for widest in reverse narrowest_words..=room {
+    widths = cut_words(table, widest)
+    if total_width(widths) <= room { return widths }
   }
 
-  widths
+  cut_words(table, words_when_scrolling)
+}
+
+fn cut_words(table: Table, widest: Int) -> List<Size> {
+  List.filled_by(table.widths.size, column => {
+    width = table.widths[column]
+    if table.headings[column].kind is :words { min(width, widest) } else { width }
+  })
 }
 
 // The ids always show. The other columns scroll just far enough to show the cursor's.

@@ -54,6 +54,8 @@ fn App.edit_pin(edit self, link: Link) {
 // always be lowered, so that an overdrawn row can be mended a pin at a time.
 fn set_pin(edit audit: Audit, link: Link, count: Count) {
   pin = Assignment { purchase: link.purchase, installation: link.installation, count }
+
+  // allow(slow-guard): it runs once for each edit.
   audit.set_pin(pin)
   if count > link.pinned and pins.suspended(audit).first_where(one => one.pin == pin) is some(one) {
     refuse("That pin can't hold: {one.fault.message()}.")
@@ -64,6 +66,8 @@ fn App.remove_pin(edit self) {
   link = @coverage.links[@cursor().row]
   if link.pinned == 0 { return @warn("This row has no pin to remove.") }
   var audit = copy @coverage.audit
+
+  // allow(slow-guard): it runs once for each edit.
   audit.set_pin(Assignment { purchase: link.purchase, installation: link.installation, count: 0 })
   @change_to(audit)
   @tell("Removed the pin. Press u to undo.")

@@ -33,6 +33,7 @@ pub fn show(edit app: App, export: fn(edit App)) {
   if app.entry is none { shortcuts(edit app, export) }
   status_line(app)
   pin_dialog(edit app)
+  if app.is_showing_help { help_dialog(edit app) }
 }
 
 fn shortcuts(edit app: App, export: fn(edit App)) {
@@ -50,6 +51,7 @@ fn shortcuts(edit app: App, export: fn(edit App)) {
   if ui.is_pressed(:char('u')) { app.undo() }
   if ui.is_pressed(:char('r')) { app.redo() }
   if ui.is_pressed(:char('x')) { export(edit app) }
+  if ui.is_pressed(:char('?')) { app.is_showing_help = true }
   if ui.is_pressed(:char('q')) { ui.quit() }
 }
 
@@ -93,6 +95,41 @@ fn pin_dialog(edit app: App) {
   if is_canceled { app.pin_choice = none }
 }
 
+const key_guide: List<(Text, Text)> = [
+  ("1 2 3", "installations, purchases, allocation"),
+  ("arrows", "move, as do Page Up, Page Down, Home and End"),
+  ("Enter", "edit the cell: type to replace it, or press ← to amend it"),
+  ("a  c  d", "add, copy or delete a row (on sheet 3, d removes a pin)"),
+  ("[  ]", "move the row up or down"),
+  ("s  S", "sort by this column, up or down"),
+  ("t", "set the audit date"),
+  ("n", "go to the next shortage"),
+  ("Tab", "enlarge and scroll the explanation, or go back"),
+  ("p", "pin licenses to this installation"),
+  ("x", "export the evidence to the working folder"),
+  ("u  r", "undo or redo"),
+  ("q", "quit (every change is saved as it's made)"),
+]
+
+fn help_dialog(edit app: App) {
+  ui.dialog("help", "Keys", width: :fixed(74), () => {
+    for (keys, meaning) in key_guide {
+      ui.row(() => {
+        ui.label(keys, style: Style { bold: true }, width: :fixed(10))
+        ui.label(meaning)
+      })
+    }
+
+    ui.label("")
+    ui.label("Red rows are short. Yellow ones are covered, but compete with those.")
+    if ui.is_pressed(:escape, help: "close") or ui.is_pressed(:char('?')) {
+      app.is_showing_help = false
+    }
+
+    ui.key_help()
+  })
+}
+
 table empty_sheet(sheet: Sheet) -> Str {
   :installations => "No installations yet. Press a to add a row, or 2 for the purchases."
   :purchases     => "No purchases yet. Press a to add a row, or 1 for the installations."
@@ -105,9 +142,10 @@ fn status_line(app: App) {
   } else if app.entry is some(entry) {
     ui.label(entry.hint, style: Style { dim: true })
   } else {
-    ui.label("Enter edit  a add  n next shortage  p pin  x export  u undo  q quit", style: Style {
-      dim: true,
-    })
+    ui.label(
+      "Enter edit  a add  n next shortage  p pin  x export  u undo  ? keys  q quit",
+      style: Style { dim: true },
+    )
   }
 }
 
@@ -175,6 +213,8 @@ fn entry_bar(edit app: App) {
     ui.row(width: :fill, style: Style { underline: entry.is_untouched }, () => {
       is_entered = ui.text_input("entry", edit entry.draft)
     })
+
+    ui.label("Enter ok  Tab next  Esc cancel", style: Style { dim: true })
   })
 
   // Nothing else may take the focus while there's an entry.

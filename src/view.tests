@@ -1,5 +1,6 @@
 // A Session runs the view with no terminal.
 import ./audit { Audit }
+import ./model { World }
 import ./samples { audit_of, bought, installed, pin }
 
 const up = "\x1b[A"
@@ -170,7 +171,7 @@ test "selecting a shortage shows its group" {
   var screen = Screen(sample())
   expect not screen.shows("Group G1")
   screen.press(each(down, "n", "nn", "3n"))
-  expect screen.shows("Group G1 needs 1,502 licenses and has 1,500, so it's 2 short")
+  expect screen.shows("Group G1 is 2 short at best: it needs 1,502 licenses and has 1,500.")
 }
 
 test "Tab lets a long explanation be scrolled, and Tab goes back" {
@@ -179,7 +180,7 @@ test "Tab lets a long explanation be scrolled, and Tab goes back" {
   screen.press("\t\x1b[F")
   expect screen.shows("P2 (5 unused): it doesn't permit this edition")
   screen.press("\t{down}")
-  expect screen.shows("I2 Product") and screen.shows("Group G1 needs 40")
+  expect screen.shows("I2 Product") and screen.shows("Group G1 is 39 short")
 }
 
 test "a pin is chosen from the purchases that allow the row" {
@@ -211,4 +212,42 @@ test "the allocation sheet sets, lowers and removes pins" {
   expect screen.app.coverage.allocation.pinned == [pin(1, 1, 3), pin(1, 2, 1)]
   screen.press("d")
   expect screen.app.coverage.audit.pins == [pin(1, 1, 3)]
+}
+
+test "? lists the keys" {
+  var screen = Screen(sample())
+  screen.press("?d")
+  expect screen.shows("set the audit date") and screen.app.coverage.audit == sample()
+  screen.press("\x1b")
+  expect not screen.shows("set the audit date")
+}
+
+const any_keys: List<Text> = [
+  "1", "2", "3", "a", "c", "d", "[", "]", "s", "S", "t", "n", "p", "x", "u", "r", "?", "\r", "\t",
+  "\x1b", "\x7f", "\x1b[A", "\x1b[B", "\x1b[C", "\x1b[D", "\x1b[F", "\x1b[<0;13;6M",
+  "\x1b[<0;22;2M", "\x1b[200~한\n글\x1b[201~", "\r2\r", "\rDB\r", "p\r1\r", "3p1\r", "t20270108\r",
+  "\x1b[C\x1b[C\x1b[C\x1b[C",
+]
+
+type Choices = List<u8> where it.size <= 40
+
+test "any keys on any screen leave an audit that can be saved, and undone to the start" (
+  world: World,
+  choices: Choices,
+  columns: u8,
+  rows: u8,
+) {
+  set_time_limit(120s)
+  original = world.to_audit()
+  var screen = Screen(original, (columns % 120 + 1, rows % 40 + 1))
+  for choice in choices {
+    screen.press(any_keys[choice % any_keys.size])
+    audit = screen.app.coverage.audit
+    expect Audit.from_saved(audit.to_saved()) == audit
+    expect screen.app.table.rows == screen.app.sheet.tabulate(Coverage(audit)).rows
+  }
+
+  screen.press("\x1b")
+  screen.press("u".repeat(choices.size))
+  expect screen.app.coverage.audit == original
 }
