@@ -31,13 +31,13 @@ test "a shortage shows its rivals, their licenses, and the purchases that can't 
   expect about_installation(1) == """
     Group G1 is 2 short at best: it needs 8 licenses and has 6.
     Competing installations
-      I1 DB Std 2019 at 본사: needs 2 (besides 2 pinned), covered
-      I2 DB Ent 2016 at 본사: needs 6, short 2
+      I1 DB Std 2019 at 본사: needs 2 (besides 2 pinned), short 1
+      I2 DB Ent 2016 at 본사: needs 6, short 1
     Licenses that they can use
       P1: has 5, for Std or Ent, 2019 and older, any subsidiary
       P2: has 1, for Std, any release, any subsidiary
     Assigned to I2
-      P1: 4
+      P1: 5
       P3: 0 (a pin of 1 is suspended: it expired on 2026-12-31)
     Purchases that can't help I2
       P2 (0 unused): it doesn't permit this edition

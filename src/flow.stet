@@ -1,7 +1,8 @@
 // Assigns licenses by a maximum flow, which runs from a source to the installations, on to the
 // purchases that allow them, and from those to a sink.
 import graph
-import ./audit { Assignment, Audit }
+import time { Date }
+import ./audit { Assignment, Audit, Installation, Purchase }
 import ./certificate { Cut }
 import ./tally { Tally }
 
@@ -10,6 +11,31 @@ const sink = 1
 
 // More than any row's count, so only the rows limit the flow.
 const unlimited: u32 = 0xffff_ffff
+
+// The purchases that allow an installation. These are positions in lists of rows.
+data Options { installation: Size, purchases: List<Size> }
+
+// The flow tries its edges in order, so this puts the installations that have the fewest options
+// first, and for each the least flexible purchases. Any order gives a maximum, but this one leaves
+// far fewer licenses to move aside, which is the slow part.
+fn find_options(installations: [Installation], purchases: [Purchase], date: Date) -> List<Options> {
+  var options = List<Options>(), flexibility = List.filled(purchases.size, 0)
+  for i, installation in installations {
+    var allowing = List<Size>()
+    for p, purchase in purchases {
+      if purchase.objection(installation, date) is none {
+        allowing.push(p)
+        flexibility[p] += 1
+      }
+    }
+
+    options.push(Options { installation: i, purchases: allowing })
+  }
+
+  for edit option in options { option.purchases.sort_by_int(p => flexibility[p]) }
+  options.sort_by_int(option => option.purchases.size)
+  options
+}
 
 // Assigns the licenses that aren't pinned to the installations that aren't. The cut is the
 // smallest that limits the flow, so its installations are those that some best allocation leaves
@@ -22,19 +48,18 @@ pub fn assign(audit: Audit, pinned: Tally) -> (List<Assignment>, Cut) {
   first_installation = 2
   first_purchase = first_installation + installations.size
 
+  options = find_options(installations, purchases, audit.date)
   var edges = List<(Int, Int)>()
-  for i, installation in installations {
-    for p, purchase in purchases {
-      if purchase.objection(installation, audit.date) is none {
-        edges.push((first_installation + i, first_purchase + p))
-      }
-    }
+  for option in options {
+    from = first_installation + option.installation
+    for p in option.purchases { edges.push((from, first_purchase + p)) }
   }
 
   pair_count = edges.size
   var capacities = List.filled(pair_count, unlimited)
-  for i, row in installations {
-    edges.push((source, first_installation + i))
+  for option in options {
+    row = installations[option.installation]
+    edges.push((source, first_installation + option.installation))
     capacities.push(u32(row.count - pinned.covered(row.id)))
   }
 
@@ -56,6 +81,8 @@ pub fn assign(audit: Audit, pinned: Tally) -> (List<Assignment>, Cut) {
       count: flow.edge_flows[edge],
     })
   }
+
+  assignments.sort_by(one => (one.installation, one.purchase))
 
   var cut = Cut { installations: Set(), purchases: Set() }
   for i, row in installations {
