@@ -38,10 +38,9 @@ pub fn installation(coverage: Coverage, row: Installation) -> Explanation {
 fn add_group(edit explanation: Explanation, coverage: Coverage, position: Size) {
   group = coverage.groups[position]
   pinned = Tally(coverage.allocation.pinned)
-  explanation.lines.push(Line {
-    text: "Group {group_label(position)} is {group.shortfall().with_commas()} short at best: it needs {licenses(group.needed)} and has {group.available.with_commas()}.",
-    tone: :short,
-  })
+  verdict = "Group {group_label(position)} is {group.shortfall().with_commas()} short at best"
+  reason = "it needs {licenses(group.needed)} and has {group.available.with_commas()}"
+  explanation.lines.push(Line { text: "{verdict}: {reason}.", tone: :short })
 
   rivals = coverage.audit.installations.filter(row => coverage.group_of(row.id) == position)
   explanation.add_section("Competing installations", rivals.map(row => {

@@ -1,13 +1,14 @@
 // The names of products, editions and subsidiaries, and the lists of them that a purchase permits.
 import unicode
 
-// A name as it was typed. Case, spacing and the way that Hangul was composed don't count when two
-// are compared, since they come from different people and systems.
+// A name as it was typed. Case, spacing, full-width forms, invisible characters and the way that
+// Hangul was composed don't count when two are compared, since names are pasted from many systems.
 pub type Name { spelling: Text, pub readonly key: Text }
 
 pub fn Name.new(typed: Str) -> Name {
-  spelling = unicode.words(typed).join(" ")
-  Name { spelling, key: unicode.name_key(spelling) }
+  visible = unicode.split_where(typed, c => unicode.is_default_ignorable(c)).join("")
+  spelling = unicode.words(visible).join(" ")
+  Name { spelling, key: unicode.name_key(unicode.nfkc(spelling)) }
 }
 
 pub Name is Shown, FromText {

@@ -11,6 +11,10 @@ test "Hangul matches whether it's in syllables or in separate letters" {
   expect Name("한").matches(Name("\u{1112}\u{1161}\u{11ab}"))
 }
 
+test "full-width letters and invisible characters don't keep names apart" {
+  expect Name(each("ＳＱＬ", "S\u{200b}QL", "\u{feff}SQL")).matches(Name("SQL"))
+}
+
 test "a blank matches nothing, and only * permits it" {
   expect not Name("").matches(Name(" "))
   expect permits("*", "") and not permits("Standard", "")
