@@ -91,9 +91,9 @@ pub fn set_installation(edit row: Installation, column: InstallationColumn, type
 pub table purchase_hint(column: PurchaseColumn) -> Str? {
   :reference                         => "The contract, order or invoice that proves this purchase"
   :product                           => "The product, as the installations name it"
-  :editions                          => "Every edition that it permits, with commas between them, or * for any"
-  :releases                          => "2019 only, ..2019 and older, 2016..2019, a list with commas, or * for any"
-  :subsidiaries                      => "Every subsidiary that may use it, with commas between them, or * for any"
+  :editions                          => "The editions that it permits, with commas, or * for any"
+  :releases                          => "2019, ..2019 (and older), 2016..2019, a list, or * for any"
+  :subsidiaries                      => "The subsidiaries that may use it, with commas, or * for any"
   :starts                            => "Its first valid day, as 2027-01-07, or blank"
   :expires                           => "Its last valid day, as 2027-01-07, or blank if it's perpetual"
   :count                             => "How many licenses were bought"

@@ -139,13 +139,19 @@ fn licenses(count: Int) -> Text {
 
 fn installation_name(row: Installation) -> Text { "{row.id.label()} {describe(row)}" }
 
-pub fn purchase_name(row: Purchase) -> Text {
+pub fn offer(row: Purchase) -> Text {
+  "{purchase_name(row)}: has {row.count.with_commas()}, for {terms(row)}"
+}
+
+fn purchase_name(row: Purchase) -> Text {
   if row.reference.is_blank() { row.id.label() } else { "{row.id.label()} {row.reference}" }
 }
 
 // Returns a phrase such as "Standard or Web, 2019 and older, any subsidiary".
-pub fn terms(row: Purchase) -> Text {
-  "{either(row.editions, "any edition")}, {row.releases.in_words()}, {either(row.subsidiaries, "any subsidiary")}"
+fn terms(row: Purchase) -> Text {
+  editions = either(row.editions, "any edition")
+  subsidiaries = either(row.subsidiaries, "any subsidiary")
+  "{editions}, {row.releases.in_words()}, {subsidiaries}"
 }
 
 fn either(term: NameTerm, if_unrestricted: Str) -> Text {

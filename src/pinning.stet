@@ -19,10 +19,7 @@ fn App.offer_purchases(edit self, row: Installation) {
   audit = @coverage.audit
   options = audit.purchases
     .filter(purchase => purchase.objection(row, audit.date) is none)
-    .map(purchase => PinOption {
-      purchase: purchase.id,
-      description: "{explain.purchase_name(purchase)}: has {purchase.count.with_commas()}, for {explain.terms(purchase)}",
-    })
+    .map(purchase => PinOption { purchase: purchase.id, description: explain.offer(purchase) })
 
   if options.is_empty() {
     return @warn("No purchase allows {row.id.label()} on the audit date.")
