@@ -23,3 +23,26 @@
 7. My edits are never silently lost, and never overwrite somebody else's.
 
 ## Other rules
+
+- Names match whatever their case, spacing, character width or invisible characters. A blank product
+  matches nothing, and only `*` permits a blank edition, release or subsidiary.
+- An installation's edition or subsidiary can't have a comma or a `*`, since no purchase could list
+  it.
+- 8, 8.0 and 08 are one release. One that doesn't start with a number, such as XP, is in no range.
+  A term such as `2016-2019`, `<=2019` or `8.*` is refused, since it would be misread.
+- A count is from 0 to 1,000,000,000.
+- A new or copied row has a count of 0. A new purchase starts with `*` for each term.
+- A pin is a minimum: the calculation may assign more between the same two rows.
+- A new or raised pin that couldn't hold is refused. Deleting a row deletes its pins.
+- "Pins cost N" means that N more installations could be covered with no pins.
+- A shortage group has every row that some best allocation leaves short, joined by the unpinned
+  licenses that they share. Which of its rows shows the shortage is arbitrary, but doesn't depend on
+  the order of the rows. A pin can settle it.
+- Undo goes back 200 changes, within one session.
+- A new audit has today's local date, and its file is made at the first change.
+- A save that fails is shown, and tried every 5 seconds. A file that something else has changed isn't
+  overwritten. If the audit is still unsaved at the end, it goes to `unsaved-audit.json` in the
+  working folder, or else is printed, and the exit code is 1.
+- An export or a rescued audit whose name is taken gets `-2`, `-3` and so on.
+- In the evidence, text that a spreadsheet would run or convert, such as release 8.10, has a `'`
+  before it.
