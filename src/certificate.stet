@@ -93,10 +93,11 @@ proof fn nothing_passes_limit(audit: Audit, pinned: [Assignment], other: [Assign
   require is_closed(audit, cut), is_lawful(audit, pinned + other)
   claim total(other) <= limit(audit, pinned, cut)
 
-  prove every one in other { rules.is_allowed(audit, one) }
-
+  // Every assignment crosses the cut, and no row can pass more than its pins have left it.
   everything_crosses(audit, other, cut)
   prove every row in audit.purchases { used(other, row.id) <= row.count - used(pinned, row.id) }
+
+  // The same goes for the installations.
   prove every row in audit.installations {
     covered(other, row.id) <= row.count - covered(pinned, row.id)
   }
@@ -110,7 +111,6 @@ proof fn everything_crosses(audit: Audit, assignments: [Assignment], cut: Cut) {
     before = assignments[..assignments.size - 1]
     everything_crosses(audit, before, cut)
     prove last.count <= crossing(audit, [last], cut)
-    prove assignments == before + [last]
     crossing_adds_up(audit, before, [last], cut)
   }
 }
@@ -124,6 +124,8 @@ proof fn crossing_adds_up(audit: Audit, a: [Assignment], b: [Assignment], cut: C
     row => used_inside(b, cut, row.id),
     row => used_inside(a + b, cut, row.id),
   )
+
+  // The installations' side adds up in the same way.
   sum_of_two(
     audit.installations,
     row => covered_outside(a, cut, row.id),

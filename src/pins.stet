@@ -32,9 +32,7 @@ spec fn adds_up(tally: Tally, assignments: [Assignment]) -> Bool {
 fn allowed_totals(audit: Audit) -> Tally {
   claim adds_up(result, allowed_pins(audit))
 
-  allowed = audit.pins.filter(pin => objection(audit, pin) is none)
-  prove allowed == allowed_pins(audit)
-  Tally(allowed)
+  Tally(audit.pins.filter(pin => objection(audit, pin) is none))
 }
 
 fn fault(audit: Audit, allowed: Tally, pin: Assignment) -> Fault? {

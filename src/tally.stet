@@ -15,7 +15,6 @@ pub fn Tally.new(assignments: [Assignment]) -> Tally {
 
   var tally = Tally {}
   for at, assignment in assignments {
-    invariant tally.total == rules.total(assignments[..at])
     invariant every id: PurchaseId { tally.used(id) == rules.used(assignments[..at], id) }
     invariant every id: InstallationId { tally.covered(id) == rules.covered(assignments[..at], id) }
 
