@@ -40,6 +40,11 @@ pub type App {
   earlier: List<Version> = [],
   undone: List<Version> = [],
 }
+  // A new revision is what starts a save, so no change to the audit may go without one.
+  claim every method {
+    @revision > old @revision or @coverage.audit == old @coverage.audit
+  }
+  claim every method { @revision >= old @revision }
 
 pub fn App.new(take audit: Audit) -> App {
   coverage = Frozen.of(Coverage(audit))
@@ -108,6 +113,13 @@ fn App.recalculate(edit self, take audit: Audit) {
 
 // Every edit comes through here, so each can be undone and is followed by a new allocation.
 fn App.change_to(edit self, take audit: Audit) {
+  claim @coverage.audit == audit
+
+  // Undo goes back to the audit as it was, and redo can't replace the change with an older one.
+  claim if audit != old @coverage.audit {
+    @earlier.last() is some(step) and step.audit.value == old @coverage.audit and @undone.is_empty()
+  }
+
   if audit == @coverage.audit { return }
   @earlier.push(@version())
   if @earlier.size > max_undo_steps { _ = @earlier.remove(0) }
@@ -126,12 +138,24 @@ fn App.go_to(edit self, version: Version) -> Version {
 }
 
 pub fn App.undo(edit self) {
+  claim if (old @earlier).last() is some(step) {
+    @coverage.audit == step.audit.value
+      and @undone.last() is some(left)
+      and left.audit.value == old @coverage.audit
+  }
+
   version = @earlier.pop() else return @warn("There's nothing to undo.")
   left = @go_to(version)
   @undone.push(left)
 }
 
 pub fn App.redo(edit self) {
+  claim if (old @undone).last() is some(step) {
+    @coverage.audit == step.audit.value
+      and @earlier.last() is some(left)
+      and left.audit.value == old @coverage.audit
+  }
+
   version = @undone.pop() else return @warn("There's nothing to redo.")
   left = @go_to(version)
   @earlier.push(left)

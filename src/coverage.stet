@@ -28,6 +28,8 @@ pub type Coverage {
 }
 
 pub fn Coverage.new(take audit: Audit) -> Coverage {
+  claim result.audit == audit
+
   allocation = allocate(audit)
   groups = shortages.groups(audit, allocation)
   suspended = pins.suspended(audit)
