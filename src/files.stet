@@ -14,6 +14,17 @@ pub fn open(path: Path) -> (AuditFile, Audit?) {
 }
 
 pub fn AuditFile.save(edit self, audit: Audit) {
+  // It saves this audit, and only over what this program last read or wrote.
+  claim never uses files except [files.read, Snapshot.replace_if_unchanged]
+  claim before Snapshot.replace_if_unchanged(seen, path, bytes, _) {
+    seen.bytes == old @known.bytes and path == old @path and bytes == audit.to_saved().bytes
+  }
+
+  claim if succeeds { Snapshot.replace_if_unchanged returned _ }
+
+  // It never takes somebody else's version for its own.
+  claim @known.bytes == old @known.bytes or @known.bytes == audit.to_saved().bytes
+
   bytes = audit.to_saved().into_bytes()
   written = Snapshot { bytes }
   @known.replace_if_unchanged(@path, bytes) catch e {
@@ -28,6 +39,10 @@ pub fn AuditFile.save(edit self, audit: Audit) {
 // Saves a file under the first free name of stem.extension, stem-2.extension and so on, and returns
 // that name.
 pub fn save_numbered(stem: Str, extension: Str, contents: Str) -> Text {
+  claim if succeeds {
+    any io.save_new(_, saved) returned _ { saved == contents.bytes }
+  }
+
   var number = 1
   loop {
     name = if number == 1 { "{stem}.{extension}" } else { "{stem}-{number}.{extension}" }

@@ -12,9 +12,13 @@ import zone
 import extra/term_ui as ui
 import ./app { App }
 import ./audit { Audit }
+import ./coverage { Coverage }
 import ./evidence
 import ./files { AuditFile }
 import ./view
+
+// The audit's file is only replaced if it's as this program left it, and no other file ever is.
+claim never uses files except [files.read, AuditFile.save, io.save_new]
 
 // Matches purchased licenses to installations, and explains the shortfall.
 data Options {
@@ -28,19 +32,42 @@ const time_to_stop = 5s
 
 const retry_interval = 5s
 
-type State { app: App, file: AuditFile, saved_revision: Int }
+type State {
+  app: App,
+  file: AuditFile,
+  // The version that was opened or last saved. It's none after a save has failed, since the file
+  // may then hold either version.
+  saved: Frozen<Coverage>?,
+}
+  claim every method {
+    if @saved is some(version) {
+      (old @saved)?.audit == version.audit
+        or any AuditFile.save(_, written) returned _ { written == version.audit }
+    }
+  }
+
+fn State.is_saved(self) -> Bool {
+  @saved is some(version) and version.audit == @app.coverage.audit
+}
 
 fn today() -> Date { zone.local(system.time_zone()).to_local(Clock.now()).date }
 
 fn State.open(path: Path) -> State {
   (file, saved) = files.open(path)
   app = App(saved else Audit(today()))
-  State { app, file, saved_revision: app.revision }
+  State { app, file, saved: app.coverage }
 }
 
 fn State.save_changes(edit self) {
-  if @saved_revision == @app.revision { return }
+  claim @app.coverage.audit == old @app.coverage.audit
+
+  // Either the audit is saved, or there's a failure to show.
+  claim @is_saved() or @app.save_failure is not none
+  claim if AuditFile.save failed _ { @saved is none }
+
+  if @is_saved() { return }
   @file.save(@app.coverage.audit) catch e {
+    @saved = none
     @app.save_failure = if e.reason is :changed {
       "something else has changed the file. Quit, and your version will be kept in a new one."
     } else {
@@ -50,7 +77,7 @@ fn State.save_changes(edit self) {
     return
   }
 
-  @saved_revision = @app.revision
+  @saved = @app.coverage
   @app.save_failure = none
 }
 
@@ -91,6 +118,10 @@ fn run_on_screen(edit state: State) -> ui.Ending {
 
 // Keeps an audit that couldn't be saved in its own file.
 fn rescue(audit: Audit) -> u8 {
+  claim result == 1
+  claim any files.save_numbered(_, _, text) returned _ { text == audit.to_saved() }
+    or any Console.print(text) returned _ { text == audit.to_saved() }
+
   name = files.save_numbered("unsaved-audit", "json", audit.to_saved()) catch e {
     Console.print(audit.to_saved())
     return io.report(1, "license-table: can't save the audit, so it's printed above: {e}")
@@ -99,7 +130,25 @@ fn rescue(audit: Audit) -> u8 {
   io.report(1, "license-table: can't save the audit in its own file, so it's in {name}")
 }
 
+// This compares the audits themselves, so it doesn't rely on the screen having noticed a change.
+fn State.close(edit self, code: u8) -> u8 {
+  claim @app.coverage.audit == old @app.coverage.audit
+  claim if @is_saved() {
+    result == code
+  } else {
+    result == 1 and any rescue(kept) returned _ { kept == @app.coverage.audit }
+  }
+
+  @save_changes()
+  if @is_saved() { code } else { rescue(@app.coverage.audit) }
+}
+
 fn main() -> u8 {
+  // However the screen ends, short of a panic, the audit is saved or rescued.
+  claim after run_on_screen(_) returned _ { State.close returned _ }
+  claim after run_on_screen(_) failed _ { State.close returned _ }
+  claim every State.close(_, _) returned exit_code { result == exit_code }
+
   options = cli.read<Options>("license-table") catch e { return cli.report(e) }
   var state = State.open(options.file.path()) catch e {
     return io.report(1, "license-table: can't open the audit: {e}")
@@ -112,6 +161,5 @@ fn main() -> u8 {
     io.report(1, "license-table: can't use the terminal: {e}")
   }
 
-  state.save_changes()
-  if state.app.save_failure is none { code } else { rescue(state.app.coverage.audit) }
+  state.close(code)
 }

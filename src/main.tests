@@ -4,7 +4,7 @@ import server/scenarios {
   HostProcess, becomes_true, power_loss, read_file, run_command, set_disk_fault, start_command,
   wait, write_file,
 }
-import ./samples { audit_of, bought, installed }
+import ./samples { audit_of, bought, installed, pin }
 
 // Keys that start an entry in the first installation's count.
 const edit_count = "\x1b[C\x1b[C\x1b[C\x1b[C\r"
@@ -47,6 +47,77 @@ test "a change that's on the screen survives a power cut" with scenarios {
     power_loss()
     expect count_in("audit.json") == 9
     press(launch(), "", "Short 4")
+  })
+}
+
+fn saved_audit() -> Audit {
+  Audit.from_saved(read_file("audit.json") else panic("it's gone"))
+}
+
+test "each kind of change is saved at once, and so are its undo and redo" with scenarios {
+  keys = each(
+    "{edit_count}9\r",
+    "t20270108\r",
+    "a\x1b",
+    "c",
+    "d",
+    "]",
+    "S",
+    "p\r2\r",
+    "2d",
+    "2]",
+    "2c",
+    "3d",
+  )
+  original =
+    audit_of([bought(5), bought(1)], [installed(7), installed(1, product: "OS")], [pin(1, 1, 1)])
+  with_audit(() => {
+    write_file("audit.json", original.to_saved())
+    program = launch()
+    program.type_text(keys)
+    wait(1s)
+    changed = saved_audit()
+    expect changed != original
+    for (key, expected) in [("u", original), ("r", changed), ("u", original)] {
+      program.type_text(key)
+      expect becomes_true(1s, () => saved_audit() == expected)
+    }
+
+    expect quit(program) == 0 and saved_audit() == original
+  })
+}
+
+test "a row that's deleted and brought back is in the file" with scenarios {
+  with_audit(() => {
+    program = launch()
+    press(program, "d", "Installed 0")
+    program.type_text("uq")
+    expect program.wait_for_exit(10s) == 0 and count_in("audit.json") == 7
+  })
+}
+
+test "undoing a change whose save failed halfway puts the file back too" with scenarios {
+  with_audit(() => {
+    program = launch()
+    set_disk_fault(:error_after(each(1..12)), optional: true)
+    press(program, "{edit_count}9\r", "Short 4")
+    set_disk_fault(:ok)
+    press(program, "u", "Short 2")
+    expect quit(program) == 0 and count_in("audit.json") == 7
+  })
+}
+
+test "a stranger's version is never overwritten, however often the save is tried" with scenarios {
+  with_audit(() => {
+    program = launch()
+    write_file("audit.json", audit_of([], [installed(3)]).to_saved())
+    write_file("unsaved-audit.json", "an earlier rescue")
+    press(program, "{edit_count}9\r", "NOT SAVED")
+    wait(11s)
+    press(program, "\r8\r", "Short 3")
+    expect quit(program) == 1 and count_in("audit.json") == 3
+    expect read_file("unsaved-audit.json") == "an earlier rescue"
+    expect count_in("unsaved-audit-2.json") == 8
   })
 }
 
