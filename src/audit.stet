@@ -138,15 +138,27 @@ pub fn Audit.from_saved(bytes: [u8]) -> Audit { json.decode_saved<Audit>(bytes) 
 
 pub fn Audit.to_saved(self) -> Text { json.pretty(json.encode(self)) + "\n" }
 
+// This is the next id after the highest. A file may have the highest that there is, and then it's
+// the lowest that's free.
+fn new_id(ids: [u32]) -> u32 {
+  claim not ids.has(result)
+
+  if u32.of(Int(ids.max() else 0) + 1) is some(next) { return next }
+  taken = Set.of(ids)
+  var id: u32 = 1
+  while taken.has(id) { id += 1 }
+  id
+}
+
 // Inserts a row like this one, under a new id, which it returns.
 pub fn Audit.insert_purchase(edit self, at: Size, row: Purchase) -> PurchaseId {
-  id = PurchaseId((@purchases.map(other => u32(other.id)).max() else 0) + 1)
+  id = PurchaseId(new_id(@purchases.map(other => u32(other.id))))
   @purchases.insert(at, Purchase { ..row, id })
   id
 }
 
 pub fn Audit.insert_installation(edit self, at: Size, row: Installation) -> InstallationId {
-  id = InstallationId((@installations.map(other => u32(other.id)).max() else 0) + 1)
+  id = InstallationId(new_id(@installations.map(other => u32(other.id))))
   @installations.insert(at, Installation { ..row, id })
   id
 }

@@ -32,6 +32,14 @@ test "a new row gets an id of its own, and an edited one keeps its id" {
   expect edited.purchases.map(row => "{row.id.label()}={row.count}") == ["P4=3", "P2=9", "P3=3"]
 }
 
+test new_id {
+  []                    => 1
+  [7, 2]                => 8
+  [4294967294]          => 4294967295
+  [4294967295]          => 1
+  [2, 4294967295, 1, 4] => 3
+}
+
 test "a pin is replaced by the next one on the same rows, and goes when either row does" {
   var edited = audit_of(
     [bought(5), bought(5)],

@@ -152,6 +152,16 @@ test "a copy adds no licenses, and a deleted row comes back with its pins" {
 
 fn Screen.ids(self) -> Text { @app.table.rows.map(row => row.cells[0]).join(" ") }
 
+test "rows can be added and copied in a file that has the highest id" {
+  saved = audit_of([bought(1)], [installed(1)]).to_saved()
+  var screen = Screen(Audit.from_saved(saved.replace(`"id": 1`, `"id": 4294967295`)))
+  screen.press("a\x1b")
+  screen.press("c")
+  expect screen.ids() == "I4294967295 I1 I2"
+  screen.press("2ca")
+  expect screen.ids() == "P4294967295 P1 P2"
+}
+
 test "rows are moved and sorted, and the cursor follows its row" {
   var screen = Screen(
     audit_of(
