@@ -29,7 +29,10 @@
 - An installation's edition or subsidiary can't have a comma or a `*`, since no purchase could list
   it.
 - 8, 8.0 and 08 are one release. One that doesn't start with a number, such as XP, is in no range.
-  A term such as `2016-2019`, `<=2019` or `8.*` is refused, since it would be misread.
+- A release that would be misread is refused, such as `2016-2019`, `<=2019`, `8.x`, `2016 2019`,
+  `2019 and older`, `2019 이하` or `any`. The only words that may stand beside a number are single
+  letters and the usual tags, such as SP, LTS and Update. Any other release has its words joined by
+  `_`, as in `8_Stream`, which is the same release as 8 Stream.
 - A count is from 0 to 1,000,000,000.
 - A new or copied row has a count of 0. A new purchase starts with `*` for each term.
 - A pin is a minimum: the calculation may assign more between the same two rows.

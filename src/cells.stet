@@ -50,6 +50,44 @@ fn read_optional_date(typed: Str) -> Date? {
   if unicode.trim(typed).is_empty() { none } else { read_date(typed) }
 }
 
+// An input method may give full-width forms, which are read as the usual ones.
+fn narrowed(typed: Str) -> Text {
+  var text = ""
+  for c in typed.chars {
+    if c is '\u{ff01}'..='\u{ff5e}' { text.push(u8(Int(c) - 0xfee0)) } else { text.push_char(c) }
+  }
+
+  text
+}
+
+const joining_advice = "If that's one release, join its words with _."
+
+// Reading a release drops the marks at its ends, but 2019- or .2019 was meant as a range.
+fn has_open_end(typed: Str) -> Bool {
+  typed.split(',').map(item => unicode.trim(item)).any(item => {
+    item.starts_with("-")
+      or item.ends_with("-")
+      or (item.starts_with(".") and not item.starts_with(".."))
+  })
+}
+
+fn read_releases(typed: Str) -> ReleaseTerm {
+  text = narrowed(typed)
+  advice = "Write 2019, or ..2019 for that and older, or 2016..2019, or * for any."
+  term = ReleaseTerm.read(text) else refuse(advice)
+  if has_open_end(text) { refuse(advice) }
+  if not term.is_clear() { refuse("{advice} {joining_advice}") }
+  term
+}
+
+fn read_release(typed: Str) -> Release {
+  text = narrowed(typed)
+  advice = "Write one release, such as 2019, 8.10 or 2012 R2."
+  release = Release.read(text) else refuse(advice)
+  if not release.is_clear() { refuse("{advice} {joining_advice}") }
+  release
+}
+
 fn read_names(typed: Str) -> NameTerm {
   NameTerm.read(typed) else refuse("Write names with commas between them, or * for any.")
 }
@@ -65,8 +103,7 @@ pub fn set_purchase(edit row: Purchase, column: PurchaseColumn, typed: Str) {
     :reference => row.reference = Name(typed)
     :product => row.product = Name(typed)
     :editions => row.editions = read_names(typed)
-    :releases => row.releases = ReleaseTerm.read(typed)
-      else refuse("Write 2019, or ..2019 for that and older, or 2016..2019, or * for any.")
+    :releases => row.releases = read_releases(typed)
     :subsidiaries => row.subsidiaries = read_names(typed)
     :starts => row.starts = read_optional_date(typed)
     :expires => row.expires = read_optional_date(typed)
@@ -79,8 +116,7 @@ pub fn set_installation(edit row: Installation, column: InstallationColumn, type
   match column {
     :product => row.product = Name(typed)
     :edition => row.edition = read_listable_name(typed)
-    :release => row.release =
-      Release.read(typed) else refuse("Write one release, such as 2019, 8.10 or 2012 R2.")
+    :release => row.release = read_release(typed)
     :subsidiary => row.subsidiary = read_listable_name(typed)
     :count => row.count = read_count(typed)
     :id | :covered | :short | :group => refuse(calculated)

@@ -16,6 +16,70 @@ test "a date has its year first, and has to exist" {
   ) fails Refusal { .. }
 }
 
+const ranges_in_words: List<Text> = [
+  "2016 to 2019", "2019 and older", "2019 이하", "2019이하", "2016 이상", "2016부터 2019까지",
+  "2016 and newer", "2019 only", "2016 or 2019", "2019 or earlier", "up to 2019", "upto2019",
+  "before 2019", "2016to2019", "2019-and-older", "2016 2019", "2016-2019", "2016ㅡ2019",
+  "2016ㆍ2019", "2016、2019", "2016; 2019", "11g 12c", "2012 R2 2016", "CS5-CS6", "XP 7", "7 XP",
+  "XP or Vista", "XP이하", "8.x", "any", "ALL", "any release", "latest", "전체", "모든 버전",
+]
+
+test "a range, a list or a wildcard in words is refused, wherever it stands" {
+  typed = ranges_in_words[each(0..ranges_in_words.size)]
+  var purchase = bought(1), row = installed(1)
+  term = each(typed, "7, {typed}", "..{typed}", "{typed}..", "1..{typed}")
+  expect set_purchase(edit purchase, :releases, term) fails Refusal { .. }
+  expect set_installation(edit row, :release, typed) fails Refusal { .. }
+}
+
+test "a range that lacks a dot is refused" {
+  expect read_releases(each("2019-", "2019 - ", "-XP", ".2019", "7, .2019")) fails Refusal { .. }
+}
+
+test "the panel's own words for a term are never taken as another term" {
+  term = read_releases(each("*", "2019", "XP", "..2019", "2016..", "2016..2019", "XP, 7..10"))
+  expect (read_releases(term.in_words()) catch _ { term }) == term
+}
+
+test "real releases are taken, and a term that names one permits it" {
+  typed = each(
+    "2019",
+    "8.10",
+    "19c",
+    "v8",
+    "2012 R2",
+    "2016 SP2 CU17",
+    "22.04 LTS",
+    "10 22H2",
+    "CC 2019",
+    "CS6",
+    "11g Release 2",
+    "8 Update 202",
+    "1.8.0_202",
+    "XP",
+    "XP SP3",
+    "NEO",
+    "네오",
+    "2014 VP",
+  )
+  expect read_releases(typed).permits(read_release(typed))
+}
+
+test "a release with other words can be named by joining them" {
+  spaced = each("8 Stream", "Big Sur", "10 1909", "2019 한국어판")
+  expect read_releases(spaced) fails Refusal { .. }
+  joined = spaced.replace(" ", "_")
+  expect read_releases(joined).permits(read_release(joined))
+
+  // That's the same release as one that a file has with spaces.
+  expect read_releases(joined).permits(installed(1, release: spaced).release)
+}
+
+test "full-width forms in a release are read as the usual ones" {
+  expect read_releases("ＸＰ，２０１６～２０１９") == read_releases("XP, 2016..2019")
+  expect read_releases("＊") == :unrestricted and read_release("１９ｃ") == read_release("19c")
+}
+
 test "an installation's name can't be one that no purchase could list" {
   var row = installed(1)
   expect set_installation(edit row, :subsidiary, each("Hanbit Co., Ltd.", "*")) fails Refusal { .. }

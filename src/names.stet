@@ -21,6 +21,14 @@ pub fn Name.is_blank(self) -> Bool { @key.is_empty() }
 // A blank is something that hasn't been filled in, so it doesn't even match another blank.
 pub fn Name.matches(self, other: Name) -> Bool { @key == other.key and not @is_blank() }
 
+// What someone might write where a term needs *.
+const words_for_any: List<Text> = [
+  "any", "all", "every", "unlimited", "any edition", "all editions", "any subsidiary",
+  "all subsidiaries", "전체", "전부", "모두", "무관", "전사", "제한없음", "제한 없음",
+]
+
+pub fn means_any(key: Str) -> Bool { words_for_any.any(word => word == key) }
+
 // The editions or the subsidiaries that a purchase permits, written as "*" or "Standard, Web".
 pub type NameTerm = unrestricted | only(List<Name>)
 

@@ -1,5 +1,6 @@
 // Releases, their order, and the ranges of them that a purchase permits.
 import unicode
+import ./names
 
 // A run of digits or of letters in a release. A number is its count of digits and then those
 // digits, so that numbers of any length sort by value. A word has a count of 0.
@@ -64,6 +65,56 @@ fn drop_trailing_zeros(edit parts: List<Part>) {
 // Nothing says whether XP is older than 10, so only releases that start with a number have an
 // order.
 fn Release.is_numbered(self) -> Bool { @parts.first() is some((digits, _)) and digits > 0 }
+
+// The words that vendors put beside a release's number, apart from single letters. Any other word
+// might be "older" or 이하, so this lists what's safe and not what isn't.
+const tags: List<Text> = [
+  "alpha", "beta", "build", "cc", "cs", "cu", "esr", "fp", "ga", "lts", "ltsb", "ltsc", "patch",
+  "preview", "rc", "release", "rtm", "se", "sp", "sr", "update", "vp",
+]
+
+// The x of 8.x is a wildcard.
+fn is_tag(word: Str) -> Bool {
+  (word.size == 1 and word != "x") or tags.any(tag => tag == word)
+}
+
+// A name such as XP or 네오. Korean joins its words for a range to the name, as in XP이하.
+fn is_name(word: Str) -> Bool {
+  (word.is_ascii() or word.bytes.all(byte => byte >= 0x80))
+    and not names.means_any(word)
+    and word != "latest"
+    and word != "최신"
+}
+
+// Returns true if a second number starts after a gap, as in "2016 2019" but not in "Update 2".
+fn has_second_number(key: Str) -> Bool {
+  chunks = unicode.split_where(key, c => c is ' ' | '-').filter(chunk => not chunk.is_empty())
+  for at in 1..chunks.size {
+    (before, chunk) = (chunks[at - 1], chunks[at])
+    is_half_year = chunk.size == 4 and chunk[2] == 'h'  // as in 10 22H2
+    if chunk[0].is_digit() and not is_half_year and before.bytes.any(byte => byte.is_digit()) {
+      return true
+    }
+  }
+
+  false
+}
+
+// Returns false if this may have been meant as a range, a list or a wildcard. Words that are joined
+// by _ are taken as they stand, so every release has a spelling that's clear.
+pub fn Release.is_clear(self) -> Bool {
+  if @spelling.has('_') and not @spelling.has(' ') { return true }
+  for at, (digits, word) in @parts {
+    if digits > 0 { continue }
+    is_before_number = @parts.get(at + 1) is some((next, _)) and next > 0
+    is_known = if at == 0 and not is_before_number { is_name(word) } else { is_tag(word) }
+
+    // A word that's repeated, as in CS5-CS6, starts another release.
+    if not is_known or @parts[..at].has(@parts[at]) { return false }
+  }
+
+  not has_second_number(unicode.name_key(@spelling))
+}
 
 // One item of a term. A range includes its ends, and a missing end is open.
 pub type Span = exactly(Release) | range(oldest: Release?, newest: Release?)
@@ -134,6 +185,14 @@ pub fn ReleaseTerm.permits(self, release: Release) -> Bool {
     :unrestricted => true
     :only(spans) => spans.any(span => span.includes(release))
   }
+}
+
+pub fn ReleaseTerm.is_clear(self) -> Bool {
+  :only(spans) = self else return true
+  spans.all(span => match span {
+    :exactly(release) => release.is_clear()
+    :range(oldest, newest) => (oldest?.is_clear() else true) and (newest?.is_clear() else true)
+  })
 }
 
 // Spells the term out, so that the auditor can see how it was understood.

@@ -100,6 +100,13 @@ test "a value that's refused stays to be corrected, and changes nothing" {
   expect screen.shows("I1 Count: 40") and not screen.shows("A count is")
 }
 
+test "a release term in words is refused, and covers nothing less" {
+  var screen = Screen(sample())
+  screen.press("2{right.repeat(3)}\r{each("2016 to 2019", "2019 and older", "2019 이하")}\r")
+  expect screen.shows("..2019 for that and older") and screen.shows("join its words with _")
+  expect screen.app.coverage.audit == sample()
+}
+
 test "a click or an arrow can't move an entry to another cell" {
   var screen = Screen(sample())
   screen.press("\rOS\x1b[<0;13;6M\x1b[<0;22;2M{down}X\r")
