@@ -26,8 +26,9 @@
 
 - Names match whatever their case, spacing, character width or invisible characters. A blank product
   matches nothing, and only `*` permits a blank edition, release or subsidiary.
-- An installation's edition or subsidiary can't have a comma or a `*`, since no purchase could list
-  it.
+- In a term or a release, a full-width comma, star, letter or digit is typed as the usual one.
+- One edition or subsidiary can't look like a list or a wildcard, in a term or in an installation. So
+  it can't have a comma, `*`, `;`, `、` or a word such as `or`, `및` or `이하`, or be `all` or `전체`.
 - 8, 8.0 and 08 are one release. One that doesn't start with a number, such as XP, is in no range.
 - A release that would be misread is refused, such as `2016-2019`, `<=2019`, `8.x`, `2016 2019`,
   `2019 and older`, `2019 이하` or `any`. The only words that may stand beside a number are single

@@ -89,13 +89,18 @@ fn read_release(typed: Str) -> Release {
 }
 
 fn read_names(typed: Str) -> NameTerm {
-  NameTerm.read(typed) else refuse("Write names with commas between them, or * for any.")
+  if NameTerm.read(narrowed(typed)) is some(term) and term.is_clear() { return term }
+  refuse("Write names with commas between them, or * for any.")
 }
 
-// No purchase could list a name that has a comma or a star in it.
+// No purchase could list a name that looks like a list or a wildcard.
 fn read_listable_name(typed: Str) -> Name {
-  if typed.has(',') or typed.has('*') { refuse("Write one name, with no comma or *.") }
-  Name(typed)
+  name = Name(typed)
+  if not name.is_clear() {
+    refuse("Write one name, with no comma, * or word such as 'or' or 'all'.")
+  }
+
+  name
 }
 
 pub fn set_purchase(edit row: Purchase, column: PurchaseColumn, typed: Str) {

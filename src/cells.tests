@@ -82,7 +82,52 @@ test "full-width forms in a release are read as the usual ones" {
 
 test "an installation's name can't be one that no purchase could list" {
   var row = installed(1)
-  expect set_installation(edit row, :subsidiary, each("Hanbit Co., Ltd.", "*")) fails Refusal { .. }
+  expect set_installation(
+    edit row,
+    :subsidiary,
+    each("Hanbit Co., Ltd.", "*", "A，B", "＊"),
+  ) fails Refusal { .. }
+}
+
+test "a full-width comma or star is read as the usual one" {
+  var row = bought(1, "Web", subsidiaries: "본사")
+  set_purchase(edit row, :editions, "Standard，Enterprise")
+  set_purchase(edit row, :subsidiaries, "＊")
+  expect row == bought(1, "Standard, Enterprise", subsidiaries: "*")
+}
+
+test "a list or a wildcard that would be taken as one name is refused" {
+  typed = each(
+    "Std or Ent",
+    "any edition",
+    "Any Subsidiary",
+    "ALL",
+    "전체",
+    "본사 및 모바일",
+    "Ent 이하",
+    "Std; Ent",
+    "Std、Ent",
+    "Std﹐Ent",
+    "Ent＊",
+    "﹡",
+  )
+  var purchase = bought(1), row = installed(1)
+  expect set_purchase(
+    edit purchase,
+    each(:editions, :subsidiaries),
+    each(typed, "Web, {typed}"),
+  ) fails Refusal { .. }
+  expect set_installation(edit row, each(:edition, :subsidiary), typed) fails Refusal { .. }
+}
+
+test "real names are taken" {
+  typed = each("Home and Business", "All Apps", "R&D", "S/4HANA", "(주)한빛", "Oracle", "ＳＴＤ")
+  expect read_names(typed).permits(read_listable_name(typed))
+}
+
+test "a purchase can list any name that an installation can have" (typed: Text) {
+  name = read_listable_name(typed) catch _ { return }
+  if not name.is_blank() { expect read_names("Web, {name}").permits(name) }
 }
 
 test "typing what a cell shows changes nothing, and only a cell with a hint takes it" {

@@ -29,6 +29,17 @@ const words_for_any: List<Text> = [
 
 pub fn means_any(key: Str) -> Bool { words_for_any.any(word => word == key) }
 
+// "And" isn't here, since it's in names such as Home and Business.
+const words_for_several: List<Text> = ["or", "또는", "혹은", "및", "이하", "이상"]
+
+// Returns false if this edition or subsidiary may have been meant as a list or a wildcard. It looks
+// at the key, where every width of comma and star is the usual one.
+pub fn Name.is_clear(self) -> Bool {
+  not means_any(@key)
+    and not @key.chars.any(c => c is ',' | '*' | ';' | '、')
+    and not @key.words().any(word => words_for_several.any(listed => listed == word))
+}
+
 // The editions or the subsidiaries that a purchase permits, written as "*" or "Standard, Web".
 pub type NameTerm = unrestricted | only(List<Name>)
 
@@ -55,4 +66,9 @@ pub fn NameTerm.permits(self, name: Name) -> Bool {
     :unrestricted => true
     :only(names) => names.any(listed => listed.matches(name))
   }
+}
+
+pub fn NameTerm.is_clear(self) -> Bool {
+  :only(names) = self else return true
+  names.all(name => name.is_clear())
 }
