@@ -34,9 +34,13 @@
   `2019 and older`, `2019 이하` or `any`. The only words that may stand beside a number are single
   letters and the usual tags, such as SP, LTS and Update. Any other release has its words joined by
   `_`, as in `8_Stream`, which is the same release as 8 Stream.
+- A file whose purchase has a term that a cell would refuse as misleading still opens. The term is
+  read as one name, and the purchase has the status "unclear terms" until it's typed again.
 - A count is from 0 to 1,000,000,000.
 - A new or copied row has a count of 0. A new purchase starts with `*` for each term.
-- A pin is a minimum: the calculation may assign more between the same two rows.
+- A new row's id is the next after the highest, or the lowest free one if that's 4294967295.
+- A pin is a minimum: the calculation may assign more between the same two rows. If a file has
+  several pins between them, they add up.
 - A new or raised pin that couldn't hold is refused. Deleting a row deletes its pins.
 - "Pins cost N" means that N more installations could be covered with no pins.
 - A shortage group has every row that some best allocation leaves short, joined by the unpinned

@@ -41,6 +41,11 @@ pub fn Purchase.blank() -> Purchase {
   }
 }
 
+// A cell refuses a term that would be misread, but a file may have one.
+pub fn Purchase.has_clear_terms(self) -> Bool {
+  @editions.is_clear() and @releases.is_clear() and @subsidiaries.is_clear()
+}
+
 // Some installations that are alike.
 pub data Installation {
   id: InstallationId,

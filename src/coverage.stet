@@ -24,6 +24,8 @@ pub type Coverage {
   pub readonly links: List<Link>,
   // How many more installations could be covered if there were no pins.
   pub readonly cost_of_pins: Int,
+  // How many purchases have a term that may have been misread.
+  pub readonly unclear_count: Size,
   group_positions: Map<InstallationId, Size>,
 }
 
@@ -45,7 +47,17 @@ pub fn Coverage.new(take audit: Audit) -> Coverage {
     for id in group.installations { group_positions[id] = position }
   }
 
-  Coverage { audit, allocation, groups, suspended, links, cost_of_pins, group_positions }
+  unclear_count = audit.purchases.count(row => not row.has_clear_terms())
+  Coverage {
+    audit,
+    allocation,
+    groups,
+    suspended,
+    links,
+    cost_of_pins,
+    unclear_count,
+    group_positions,
+  }
 }
 
 fn find_links(audit: Audit, allocation: Allocation, suspended: [Suspended]) -> List<Link> {

@@ -108,6 +108,13 @@ pub fn purchase(coverage: Coverage, row: Purchase) -> Explanation {
     })
   }
 
+  if not row.has_clear_terms() {
+    explanation.lines.push(Line {
+      text: "A term looks like a list or a range, but is read as one name. Type it again.",
+      tone: :warning,
+    })
+  }
+
   if coverage.groups.find_where(group => group.purchases.has(row.id)) is some(position) {
     add_group(edit explanation, coverage, position)
   }

@@ -149,8 +149,23 @@ fn installation_row(coverage: Coverage, row: Installation) -> Row {
   }
 }
 
+table Status  | title: Str      | tone: Tone {
+  valid       | "valid"         | :plain
+  unclear     | "unclear terms" | :warning
+  not_started | "not started"   | :inactive
+  expired     | "expired"       | :inactive
+}
+
+fn status_on(row: Purchase, date: Date) -> Status {
+  match row.date_objection(date) {
+    some(:expired(_)) => :expired
+    some(_) => :not_started
+    none => if row.has_clear_terms() { :valid } else { :unclear }
+  }
+}
+
 fn purchase_row(coverage: Coverage, row: Purchase) -> Row {
-  objection = row.date_objection(coverage.audit.date)
+  status = status_on(row, coverage.audit.date)
   cells = PurchaseColumn.all.map(column => match column {
     :id => row.id.label()
     :reference => "{row.reference}"
@@ -163,11 +178,10 @@ fn purchase_row(coverage: Coverage, row: Purchase) -> Row {
     :count => "{row.count}"
     :used => "{coverage.allocation.tally.used(row.id)}"
     :unused => "{coverage.unused(row)}"
-    :status if objection is none => "valid"
-    :status => if objection is some(:expired(_)) { "expired" } else { "not started" }
+    :status => status.title
   })
 
-  Row { cells, tone: if objection is none { :plain } else { :inactive } }
+  Row { cells, tone: status.tone }
 }
 
 fn link_row(coverage: Coverage, link: Link) -> Row {

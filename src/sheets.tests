@@ -27,6 +27,21 @@ test "purchases show what's used" {
   ]
 }
 
+test "a purchase is valid from its first day through its last, if its terms are clear" {
+  purchases = [
+    bought(1, starts: "2027-01-07", expires: "2027-01-07"),
+    bought(1, starts: "2027-01-08"),
+    bought(1, expires: "2027-01-06"),
+    bought(1, starts: "2027-01-08", expires: "2027-01-06"),
+    bought(1, releases: "2019 이하"),
+  ]
+
+  rows = Sheet.purchases.tabulate(Coverage(audit_of(purchases, []))).rows
+  expect rows.map(row => row.cells[Int(PurchaseColumn.status)])
+    == ["valid", "not started", "expired", "not started", "unclear terms"]
+  expect rows.map(row => row.tone) == [:plain, :inactive, :inactive, :inactive, :warning]
+}
+
 test "the allocation shows each link, and why a pin is suspended" {
   expect lines(:allocation) == [
     "I1|DB Std 2019 at 본사|P1||2|2|",

@@ -171,12 +171,16 @@ fn sheet_tabs(edit app: App) {
     }
 
     ui.spacer()
-    ui.label(pin_warning(app.coverage.value), style: tone_style(:warning))
+    ui.label(warning(app.coverage.value), style: tone_style(:warning))
   })
 }
 
-fn pin_warning(coverage: Coverage) -> Text {
+fn warning(coverage: Coverage) -> Text {
   var warnings = List<Text>()
+  if coverage.unclear_count > 0 {
+    warnings.push("{coverage.unclear_count.with_noun("purchase", "purchases")} unclear")
+  }
+
   if not coverage.suspended.is_empty() {
     warnings.push("{coverage.suspended.size.with_noun("pin", "pins")} suspended")
   }

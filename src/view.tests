@@ -72,6 +72,19 @@ test "pins that cost coverage or can't hold are pointed out" {
   expect Screen(audit).shows("1 pin suspended, pins cost 3")
 }
 
+test "a file with a term that would be misread opens, and points it out until it's mended" {
+  (column, good, misread) =
+    each((3, "Std, Ent", "Std，Ent"), (4, "..2019", "2019 and older"), (5, "본사", "＊"))
+  audit = audit_of([bought(5, "Std, Ent", "..2019", "본사")], [installed(5)])
+  saved = audit.to_saved().replace("s\": \"{good}\"", "s\": \"{misread}\"")
+  var screen = Screen(Audit.from_saved(saved), (120, 24))
+  expect screen.shows("Short 5") and screen.shows("1 purchase unclear")
+  screen.press("2")
+  expect screen.shows("unclear terms") and screen.shows("is read as one name")
+  screen.press("{right.repeat(column - 1)}\r{good}\r")
+  expect screen.shows("Short 0") and not screen.shows("unclear")
+}
+
 test "typing replaces a cell, and the allocation follows" {
   var screen = Screen(sample())
   screen.press("2{right.repeat(7)}\r")
