@@ -1,8 +1,8 @@
 // What the auditor has entered: the audit date, the purchases, the installations and the pins.
 import json { Json }
 import time { Date }
-import ./names { Name, NameTerm }
-import ./releases { Release, ReleaseTerm }
+import ./names { Name, NameTerm, is_listed, is_same_name }
+import ./releases { Release, ReleaseTerm, is_within }
 
 // The flow network counts in 32 bits, and this is the largest round number that fits.
 pub const max_count = 1_000_000_000
@@ -72,10 +72,10 @@ pub data Assignment { purchase: PurchaseId, installation: InstallationId, count:
 
 // The spec's rule, which `objection` and every allocation are held to.
 pub spec fn allows(purchase: Purchase, installation: Installation, date: Date) -> Bool {
-  purchase.product.matches(installation.product)
-    and purchase.editions.permits(installation.edition)
-    and purchase.releases.permits(installation.release)
-    and purchase.subsidiaries.permits(installation.subsidiary)
+  is_same_name(purchase.product, installation.product)
+    and is_listed(installation.edition, purchase.editions)
+    and is_within(installation.release, purchase.releases)
+    and is_listed(installation.subsidiary, purchase.subsidiaries)
     and (if purchase.starts is some(first_day) { first_day <= date } else { true })
     and (if purchase.expires is some(last_day) { date <= last_day } else { true })
 }
@@ -97,6 +97,17 @@ pub fn Objection.message(self) -> Text {
 // dates come last, so `expired` means that a renewal would be enough.
 pub fn Purchase.objection(self, installation: Installation, date: Date) -> Objection? {
   claim (result is none) == allows(self, installation, date)
+
+  // The reason that the auditor is given is a true one.
+  claim match result {
+    none => true
+    some(:product) => not is_same_name(@product, installation.product)
+    some(:edition) => not is_listed(installation.edition, @editions)
+    some(:release) => not is_within(installation.release, @releases)
+    some(:subsidiary) => not is_listed(installation.subsidiary, @subsidiaries)
+    some(:not_started(first_day)) => @starts == first_day and date < first_day
+    some(:expired(last_day)) => @expires == last_day and last_day < date
+  }
 
   if not @product.matches(installation.product) { return :product }
   if not @editions.permits(installation.edition) { return :edition }

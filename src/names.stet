@@ -19,7 +19,13 @@ pub Name is Shown, FromText {
 pub fn Name.is_blank(self) -> Bool { @key.is_empty() }
 
 // A blank is something that hasn't been filled in, so it doesn't even match another blank.
-pub fn Name.matches(self, other: Name) -> Bool { @key == other.key and not @is_blank() }
+pub spec fn is_same_name(a: Name, b: Name) -> Bool { a.key.size > 0 and a.key == b.key }
+
+pub fn Name.matches(self, other: Name) -> Bool {
+  claim result == is_same_name(self, other)
+
+  @key == other.key and not @is_blank()
+}
 
 // What someone might write where a term needs *.
 const words_for_any: List<Text> = [
@@ -61,7 +67,16 @@ pub NameTerm is Shown, FromText {
   }
 }
 
+pub spec fn is_listed(name: Name, term: NameTerm) -> Bool {
+  match term {
+    :unrestricted => true
+    :only(names) => any listed in names { is_same_name(listed, name) }
+  }
+}
+
 pub fn NameTerm.permits(self, name: Name) -> Bool {
+  claim result == is_listed(name, self)
+
   match self {
     :unrestricted => true
     :only(names) => names.any(listed => listed.matches(name))

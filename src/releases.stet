@@ -143,6 +143,13 @@ fn Span.written(self) -> Text {
 }
 
 fn Span.includes(self, release: Release) -> Bool {
+  claim result == is_in_span(release, self)
+
+  // A license for older releases never covers one whose leading number is higher.
+  claim if result and self is :range(_, some(newest)) {
+    newest.parts.size > 0 and release.parts[0] <= newest.parts[0]
+  }
+
   match self {
     :exactly(named) => named.parts == release.parts
     :range(oldest, newest) => release.is_numbered()
@@ -180,7 +187,42 @@ pub ReleaseTerm is Shown, FromText {
   }
 }
 
+// The first part that differs decides, and a release comes before those that add to it.
+spec fn is_older(a: [Part], b: [Part]) -> Bool {
+  any at in 0..b.size {
+    at <= a.size and a[..at] == b[..at] and (at == a.size or a[at] < b[at])
+  }
+}
+
+spec fn is_in_span(release: Release, span: Span) -> Bool {
+  parts = release.parts
+  match span {
+    :exactly(named) => parts == named.parts
+    :range(oldest, newest) => parts.size > 0
+      and parts[0].0 > 0
+      and (if oldest is some(bound) {
+        parts == bound.parts or is_older(bound.parts, parts)
+      } else {
+        true
+      })
+      and (if newest is some(bound) {
+        parts == bound.parts or is_older(parts, bound.parts)
+      } else {
+        true
+      })
+  }
+}
+
+pub spec fn is_within(release: Release, term: ReleaseTerm) -> Bool {
+  match term {
+    :unrestricted => true
+    :only(spans) => any span in spans { is_in_span(release, span) }
+  }
+}
+
 pub fn ReleaseTerm.permits(self, release: Release) -> Bool {
+  claim result == is_within(release, self)
+
   match self {
     :unrestricted => true
     :only(spans) => spans.any(span => span.includes(release))

@@ -35,6 +35,17 @@ test "a term that could be misread is refused" {
   expect ReleaseTerm.read(each("<=2019", "2019+", "8.*", "2016-2019", "2016 - 2019")) is none
 }
 
+test "a term is spelled out as it was understood" {
+  expect ReleaseTerm.read("XP, ..7, 8..10, 12..")?.in_words()
+    == "XP only or 7 and older or 8 to 10 or 12 and newer"
+}
+
+test "dotted releases are ordered as their numbers are" (a: (u16, u8), b: (u16, u8)) {
+  expect permits("..{b.0}.{b.1}", "{a.0}.{a.1}") == (a <= b)
+  expect permits("{b.0}.{b.1}..", "0{a.0}.{a.1}.0") == (a >= b)
+  expect permits("{b.0}.{b.1}", "{a.0}.0{a.1}") == (a == b)
+}
+
 test "an installation has one release, not a range or a list" {
   expect Release.read(each("..2019", "2016~2019", "7, 8", "*")) is none
 }
