@@ -58,7 +58,8 @@ test "a pin can't make an expired license count" {
   expect allocate(expired).shortfall == 5
 }
 
-test "it covers as many as the model can, and breaks no terms" (world: World) {
+test "it covers as many as the model can, and breaks no terms" (drawn: World) {
+  world = drawn.each_density()
   allocation = allocate(world.to_audit())
   var licenses = world.purchases.map(row => Int(row.count))
   var uncovered = world.installations.map(row => Int(row.count))
@@ -75,10 +76,10 @@ test "it covers as many as the model can, and breaks no terms" (world: World) {
 }
 
 test "reordering the rows doesn't even change the allocation" (
-  world: World,
+  drawn: World,
   swaps: List<(u8, u8)>,
 ) {
-  original = world.to_audit()
+  original = drawn.each_density().to_audit()
   var moved = copy original
   (purchases, installations) = (moved.purchases.size, moved.installations.size)
   for (a, b) in swaps {

@@ -1,3 +1,4 @@
+import ./model { Bought, Installed }
 import ./samples { audit_of, bought, day, installed, pin }
 
 fn objection(purchase: Purchase, installation: Installation) -> Objection? {
@@ -18,6 +19,32 @@ test "a license is valid from its first day through its last" {
   expect objection(bought(1, expires: "9999-12-31"), installed(1)) is none
   expect objection(bought(1, expires: "2027-01-06"), installed(1)) == :expired(day("2027-01-06"))
   expect objection(bought(1, starts: "2027-01-08"), installed(1)) == :not_started(day("2027-01-08"))
+}
+
+test "a purchase allows just what the model's does" (purchase: Bought, row: Installed) {
+  // Each term is also tried by itself, where no other can hide its answer.
+  open = Bought {
+    count: 1,
+    product: :db,
+    editions: [],
+    releases: [],
+    companies: [],
+    first_day: none,
+    last_day: none,
+  }
+
+  (terms, found) = each(
+    (purchase, row),
+    (Bought { ..open, product: purchase.product }, row),
+    (Bought { ..open, editions: purchase.editions }, Installed { ..row, product: :db }),
+    (Bought { ..open, releases: purchase.releases }, Installed { ..row, product: :db }),
+    (Bought { ..open, companies: purchase.companies }, Installed { ..row, product: :db }),
+    (
+      Bought { ..open, first_day: purchase.first_day, last_day: purchase.last_day },
+      Installed { ..row, product: :db },
+    ),
+  )
+  expect (objection(terms.to_row(), found.to_row()) is none) == terms.fits(found)
 }
 
 test "rows with no product don't cover each other" {

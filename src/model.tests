@@ -1,84 +1,201 @@
 // Small audits for tests to generate, and a slow model of the spec that works on single licenses
 // and single installations. It shares no logic with the program.
-import ./audit { Audit }
-import ./samples { audit_of, bought, installed, pin }
+import ./audit { Audit, Installation, Purchase }
+import ./samples { audit_of, bought, installed, pin, with_saved_pins }
 
 pub type Few = Int where 0 <= it <= 3
-type Year = Int where 2017 <= it <= 2019
 
 // The audit date is 7 January.
-type Day = Int where 6 <= it <= 8
+pub type Day = Int where 6 <= it <= 8
 
-type Edition = standard | enterprise
-type Company = head | mobile
+// A purchase and an installation spell each name in different ways.
+pub table Product | listed: Str  | found: Str {
+  db              | "SQL Server" | " sql  SERVER"
+  os              | "SQL"        | "ＳＱＬ"
+}
 
-// A term that's none permits anything.
-pub data Bought { count: Few, edition: Edition?, newest: Year?, company: Company?, last_day: Day? }
+pub table Edition | listed: Str | found: Str {
+  standard        | "Std"       | "STD"
+  enterprise      | "Std Plus"  | "std plus"
+  web             | "Web"       | "W\u{200b}eb"
+}
 
-pub data Installed { count: Few, edition: Edition, year: Year, company: Company }
+pub table Company | listed: Str | found: Str {
+  head            | "본사"      | "\u{1107}\u{1169}\u{11ab}사"
+  mobile          | "모바일"    | "모바일 "
+}
+
+// These are in order of age.
+pub table Version | listed: Str | found: Str {
+  first           | "8.9"       | "08.9.0"
+  second          | "8.10"      | "8.10"
+  third           | "2012"      | "2012.0"
+  fourth          | "2012 R2"   | "2012r2"
+}
+
+pub type Versions =
+  | just(Version)
+  | up_to(Version)
+  | onward(Version)
+  | between(Version, Version)
+  | xp
+
+// An installation's field may be blank, or have a release that has no number.
+pub type Found = version(Version) | xp | unknown
+
+type Editions = List<Edition> where it.size <= 2
+type Companies = List<Company> where it.size <= 2
+type Releases = List<Versions> where it.size <= 2
+
+// A term that's empty permits anything.
+pub data Bought {
+  count: Few,
+  product: Product?,
+  editions: Editions,
+  releases: Releases,
+  companies: Companies,
+  first_day: Day?,
+  last_day: Day?,
+}
+
+pub data Installed {
+  count: Few,
+  product: Product?,
+  edition: Edition?,
+  release: Found,
+  company: Company?,
+}
 
 type Purchases = List<Bought> where it.size <= 6
 type Installations = List<Installed> where it.size <= 6
 
-// The rows are positions, which wrap around.
+// The rows are positions, which wrap around. As in a file, two pins may join the same rows.
 pub data Pinned { purchase: u8, installation: u8, count: Few }
 
 type Pins = List<Pinned> where it.size <= 4
 
-pub data World { purchases: Purchases, installations: Installations, pins: Pins }
+// With `is_reversed`, the audit's rows aren't in the order of their ids.
+pub data World { purchases: Purchases, installations: Installations, pins: Pins, is_reversed: Bool }
 
-// The count that's pinned between each purchase and installation, by their positions.
-fn World.pin_counts(self) -> Map<(Int, Int), Few> {
-  var counts = Map<(Int, Int), Few>()
-  if @purchases.is_empty() or @installations.is_empty() { return counts }
-  for row in @pins {
-    counts[(row.purchase % @purchases.size, row.installation % @installations.size)] = row.count
+// With every term in play, few purchases fit. So a test also runs on the same world with fewer of
+// them, where rows compete and pins hold.
+pub fn World.each_density(self) -> World {
+  var world = copy self
+  level = each(0..3)
+  if level == 0 { return world }
+  for edit row in world.purchases {
+    (row.product, row.first_day, row.companies) = (:db, none, [])
+    if level == 2 { (row.releases, row.last_day) = ([], none) }
   }
 
-  counts
+  for edit row in world.installations {
+    (row.product, row.edition) = (:db, row.edition else :standard)
+  }
+
+  world
 }
 
-// The row at position n has the id n + 1.
-pub fn World.to_audit(self) -> Audit {
-  audit_of(
-    @purchases.map(
-      row => bought(
-        row.count,
-        if row.edition is some(edition) { edition.name } else { "*" },
-        if row.newest is some(year) { "..{year}" } else { "*" },
-        if row.company is some(company) { company.name } else { "*" },
-        expires: if row.last_day is some(day) { "2027-01-0{day}" } else { "" },
-      )
-    ),
-    @installations.map(
-      row => installed(row.count, row.edition.name, "{row.year}", row.company.name)
-    ),
-    @pin_counts().map(((p, i), count) => pin(u32(p + 1), u32(i + 1), count)),
+// Each pin's purchase, installation and count, with the rows as positions.
+pub fn World.placed_pins(self) -> List<(Int, Int, Few)> {
+  if @purchases.is_empty() or @installations.is_empty() { return [] }
+  @pins.map(
+    row => (row.purchase % @purchases.size, row.installation % @installations.size, row.count)
   )
 }
 
+fn Versions.written(self) -> Text {
+  match self {
+    :just(version) => version.listed
+    :up_to(newest) => "..{newest.listed}"
+    :onward(oldest) => "{oldest.listed}.."
+    :between(a, b) if Int(a) <= Int(b) => "{a.listed}..{b.listed}"
+    :between(a, b) => "{b.listed}~{a.listed}"
+    :xp => "XP"
+  }
+}
+
+fn term(items: [Text]) -> Text {
+  if items.is_empty() { "*" } else { items.join(", ") }
+}
+
+fn date(day: Day?) -> Text {
+  if day is some(known) { "2027-01-0{known}" } else { "" }
+}
+
+pub fn Bought.to_row(self) -> Purchase {
+  bought(
+    @count,
+    term(@editions.map(edition => "{edition.listed}")),
+    term(@releases.map(versions => versions.written())),
+    term(@companies.map(company => "{company.listed}")),
+    @product?.listed else "",
+    date(@first_day),
+    date(@last_day),
+  )
+}
+
+pub fn Installed.to_row(self) -> Installation {
+  release = match @release {
+    :version(version) => version.found
+    :xp => "xp"
+    :unknown => ""
+  }
+
+  installed(
+    @count,
+    @edition?.found else "",
+    release,
+    @company?.found else "",
+    @product?.found else "",
+  )
+}
+
+// The row at position n of the world has the id n + 1.
+pub fn World.to_audit(self) -> Audit {
+  var built = audit_of(@purchases.map(row => row.to_row()), @installations.map(row => row.to_row()))
+  if @is_reversed {
+    built.sort_purchases(Map.of(built.purchases, row => (row.id, -Int(row.id))))
+    built.sort_installations(Map.of(built.installations, row => (row.id, -Int(row.id))))
+  }
+
+  with_saved_pins(built, @placed_pins().map(((p, i, count)) => pin(u32(p + 1), u32(i + 1), count)))
+}
+
+fn Versions.has(self, found: Found) -> Bool {
+  :version(version) = found else return found is :xp and self is :xp
+  age = Int(version)
+  match self {
+    :just(named) => age == Int(named)
+    :up_to(newest) => age <= Int(newest)
+    :onward(oldest) => age >= Int(oldest)
+    :between(a, b) => min(Int(a), Int(b)) <= age <= max(Int(a), Int(b))
+    :xp => false
+  }
+}
+
 pub fn Bought.fits(self, row: Installed) -> Bool {
-  (@edition else row.edition) == row.edition
-    and (@company else row.company) == row.company
-    and (@newest else 9999) >= row.year
-    and (@last_day else 31) >= 7
+  @product is not none
+    and @product == row.product
+    and (@editions.is_empty() or @editions.any(edition => row.edition == edition))
+    and (@companies.is_empty() or @companies.any(company => row.company == company))
+    and (@releases.is_empty() or @releases.any(versions => versions.has(row.release)))
+    and (@first_day else 1) <= 7 <= (@last_day else 31)
+}
+
+pub fn World.holding_pins(self) -> List<(Int, Int, Few)> {
+  fitting = @placed_pins().filter(((p, i, _)) => @purchases[p].fits(@installations[i]))
+  fitting.filter(((p, i, _)) => {
+    fitting.sum(other => if other.0 == p { other.2 } else { 0 }) <= @purchases[p].count
+      and fitting.sum(other => if other.1 == i { other.2 } else { 0 }) <= @installations[i].count
+  })
 }
 
 // Returns what's left once the pins that hold have taken their licenses and installations.
 pub fn World.after_pins(self) -> World {
-  fitting = @pin_counts().filter(((p, i), _) => @purchases[p].fits(@installations[i]))
   var rest = World { ..self, pins: [] }
-  for (p, i), count in fitting {
-    var on_purchase = 0, on_installation = 0
-    for (other_p, other_i), other_count in fitting {
-      if other_p == p { on_purchase += other_count }
-      if other_i == i { on_installation += other_count }
-    }
-
-    if on_purchase <= @purchases[p].count and on_installation <= @installations[i].count {
-      rest.purchases[p].count -= count
-      rest.installations[i].count -= count
-    }
+  for (p, i, count) in @holding_pins() {
+    rest.purchases[p].count -= count
+    rest.installations[i].count -= count
   }
 
   rest

@@ -61,3 +61,12 @@ pub fn audit_of(
   for pinned in pins { built.set_pin(pinned) }
   built
 }
+
+// Gives an audit that has no pins these ones, as a file would, with any repeats or counts of 0.
+pub fn with_saved_pins(unpinned: Audit, pins: [Assignment]) -> Audit {
+  saved = pins.map(one => {
+    "\{\"purchase\": {one.purchase}, \"installation\": {one.installation}, \"count\": {one.count}}"
+  })
+
+  Audit.from_saved(unpinned.to_saved().replace(`"pins": []`, "\"pins\": [{saved.join(", ")}]"))
+}

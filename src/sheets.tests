@@ -55,7 +55,8 @@ fn column_total(table: Table, column: Int) -> Int {
   table.rows.sum(row => row.cells[column].to_int() else panic("it's a number"))
 }
 
-test "the tables agree with each other and with the model" (world: World) {
+test "the tables agree with each other and with the model" (drawn: World) {
+  world = drawn.each_density()
   coverage = Coverage(world.to_audit())
   installations = Sheet.installations.tabulate(coverage)
   shortfall = world.least_shortfall()

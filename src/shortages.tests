@@ -31,7 +31,8 @@ test "shortages that share no license are separate, even if a pinned purchase al
   expect described(audit) == ["I1 P1: 2 for 1", "I2: 3 for 0"]
 }
 
-test "the groups explain the model's shortfall" (world: World) {
+test "the groups explain the model's shortfall" (drawn: World) {
+  world = drawn.each_density()
   audit = world.to_audit()
   found = groups(audit, allocate(audit))
   rest = world.after_pins()

@@ -268,7 +268,7 @@ test "any keys on any screen leave an audit that can be saved, and undone to the
   rows: u8,
 ) {
   set_time_limit(120s)
-  original = world.to_audit()
+  original = world.each_density().to_audit()
   var screen = Screen(original, (columns % 120 + 1, rows % 40 + 1))
   for choice in choices {
     screen.press(any_keys[choice % any_keys.size])
