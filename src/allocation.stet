@@ -1,11 +1,11 @@
 // Which licenses cover which installations.
 part proofs/reordering
 
-import ./audit { Assignment, Audit }
+import ./audit { Assignment, Audit, InstallationId, PurchaseId }
 import ./certificate { Cut }
 import ./flow
 import ./pins
-import ./rules { holding_pins, is_best, is_lawful, total }
+import ./rules { covered, holding_pins, is_best, is_lawful, total, used }
 import ./tally { Tally }
 
 pub type Allocation {
@@ -20,6 +20,9 @@ pub type Allocation {
   // How many installations are left without a license.
   pub readonly shortfall: Int,
 }
+  claim @tally.total == total(@pinned + @assigned)
+  claim every id: PurchaseId { @tally.used(id) == used(@pinned + @assigned, id) }
+  claim every id: InstallationId { @tally.covered(id) == covered(@pinned + @assigned, id) }
 
 pub fn allocate(audit: Audit) -> Allocation {
   claim result.pinned == holding_pins(audit)

@@ -4,8 +4,9 @@ part editing, pinning, rows
 
 import ./audit { Assignment, Audit, Count, Installation, InstallationId, Purchase, PurchaseId }
 import ./cells { Refusal, refuse }
-import ./coverage { Coverage, Link }
+import ./coverage { Coverage }
 import ./explain { Explanation }
+import ./links { Link }
 import ./pins
 import ./sheets { InstallationColumn, LinkColumn, PurchaseColumn, Sheet, Table }
 

@@ -2,18 +2,10 @@
 // it can only be made whole, so its results are never stale.
 import ./allocation { Allocation, allocate }
 import ./audit { Assignment, Audit, Installation, InstallationId, Purchase, PurchaseId }
-import ./pins { Fault, Suspended }
+import ./links { Link, add_up_to, joins, licenses_from, licenses_on }
+import ./pins { Suspended }
+import ./rules { between, holding_pins, is_allowed, is_best, is_lawful, pin_holds }
 import ./shortages { Group }
-
-// A purchase and an installation that have licenses or a pin between them. `licenses` includes the
-// pinned ones, unless the pin has a fault.
-pub data Link {
-  installation: InstallationId,
-  purchase: PurchaseId,
-  licenses: Int = 0,
-  pinned: Int = 0,
-  fault: Fault? = none,
-}
 
 pub type Coverage {
   pub readonly audit: Audit,
@@ -28,6 +20,35 @@ pub type Coverage {
   pub readonly unclear_count: Size,
   group_positions: Map<InstallationId, Size>,
 }
+  // The allocation is this audit's.
+  claim @allocation.pinned == holding_pins(@audit)
+  claim is_lawful(@audit, @allocation.pinned + @allocation.assigned)
+  claim is_best(@audit, @allocation.pinned, @allocation.assigned)
+  claim @allocation.shortfall
+    == @audit.installations.sum(row => row.count) - @allocation.tally.total
+  claim @suspended.map(one => one.pin) == @audit.pins.filter(pin => not pin_holds(@audit, pin))
+  // The links say what the allocation and the pins do.
+  claim add_up_to(@links, @allocation.pinned + @allocation.assigned)
+  claim every link in @links {
+    link.pinned == between(@audit.pins, link.purchase, link.installation)
+  }
+  claim every pin in @audit.pins { @links.any(link => joins(link, pin)) }
+  claim every link in @links {
+    (link.fault is not none)
+      == @audit.pins.any(pin => joins(link, pin) and not pin_holds(@audit, pin))
+  }
+  // A reader who has only the links finds no license counted twice, none used against its terms,
+  // and no pin broken without a word.
+  claim every row in @audit.purchases { licenses_from(@links, row.id) <= row.count }
+  claim every row in @audit.installations { licenses_on(@links, row.id) <= row.count }
+  claim every link in @links {
+    link.licenses == 0 or is_allowed(@audit, Assignment {
+      purchase: link.purchase,
+      installation: link.installation,
+      count: 0,
+    })
+  }
+  claim every link in @links { link.fault is not none or link.pinned <= link.licenses }
 
 pub fn Coverage.new(take audit: Audit) -> Coverage {
   claim result.audit == audit
@@ -35,7 +56,6 @@ pub fn Coverage.new(take audit: Audit) -> Coverage {
   allocation = allocate(audit)
   groups = shortages.groups(audit, allocation)
   suspended = pins.suspended(audit)
-  links = find_links(audit, allocation, suspended)
   cost_of_pins = if allocation.pinned.is_empty() {
     0
   } else {
@@ -53,33 +73,11 @@ pub fn Coverage.new(take audit: Audit) -> Coverage {
     allocation,
     groups,
     suspended,
-    links,
+    links: links.find(audit, allocation.pinned + allocation.assigned, suspended),
     cost_of_pins,
     unclear_count,
     group_positions,
   }
-}
-
-fn find_links(audit: Audit, allocation: Allocation, suspended: [Suspended]) -> List<Link> {
-  var links = Map<(InstallationId, PurchaseId), Link>()
-  for one in allocation.pinned + allocation.assigned {
-    link_between(edit links, one).licenses += one.count
-  }
-
-  for pin in audit.pins { link_between(edit links, pin).pinned += pin.count }
-  for one in suspended { link_between(edit links, one.pin).fault = one.fault }
-
-  var rows = Map<InstallationId, Size>()
-  for position, row in audit.installations { rows[row.id] = position }
-  links.values().sorted_by(link => (rows[link.installation], link.purchase))
-}
-
-fn link_between(
-  edit links: Map<(InstallationId, PurchaseId), Link>,
-  rows: Assignment,
-) -> edit Link {
-  (installation, purchase) = (rows.installation, rows.purchase)
-  links.get_or_insert((installation, purchase), Link { installation, purchase })
 }
 
 pub fn Coverage.installed(self) -> Int { @audit.installations.sum(row => row.count) }

@@ -1,6 +1,7 @@
 // Says in words why a row is covered or short.
 import ./audit { Installation, Purchase }
-import ./coverage { Coverage, Link, group_label }
+import ./coverage { Coverage, group_label }
+import ./links { Link }
 import ./names { NameTerm }
 import ./sheets { Tone, describe }
 import ./tally { Tally }

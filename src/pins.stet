@@ -60,6 +60,8 @@ pub fn in_force(audit: Audit) -> List<Assignment> {
 pub data Suspended { pin: Assignment, fault: Fault }
 
 pub fn suspended(audit: Audit) -> List<Suspended> {
+  claim result.map(one => one.pin) == audit.pins.filter(pin => not pin_holds(audit, pin))
+
   allowed = allowed_totals(audit)
   audit.pins.filter_map(pin => Suspended { pin, fault: try fault(audit, allowed, pin) })
 }

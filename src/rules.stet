@@ -11,6 +11,18 @@ pub spec fn covered(assignments: [Assignment], id: InstallationId) -> Int {
   assignments.sum(one => if one.installation == id { one.count } else { 0 })
 }
 
+pub spec fn between(
+  assignments: [Assignment],
+  purchase: PurchaseId,
+  installation: InstallationId,
+) -> Int {
+  assignments.sum(one => if one.purchase == purchase and one.installation == installation {
+    one.count
+  } else {
+    0
+  })
+}
+
 // Both rows are in the audit, and the purchase's terms allow the installation on the audit date.
 pub spec fn is_allowed(audit: Audit, assignment: Assignment) -> Bool {
   any purchase in audit.purchases {

@@ -3,7 +3,8 @@ import time { Date }
 import unicode
 import extra/tui
 import ./audit { Installation, Purchase }
-import ./coverage { Coverage, Link, group_label }
+import ./coverage { Coverage, group_label }
+import ./links { Link }
 
 pub table Sheet | title: Str {
   installations | "Installations"

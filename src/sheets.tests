@@ -1,5 +1,5 @@
 import ./model { World }
-import ./samples { audit_of, bought, installed, pin }
+import ./samples { audit_of, bought, installed, pin, with_saved_pins }
 
 fn sample() -> Coverage {
   Coverage(
@@ -49,6 +49,12 @@ test "the allocation shows each link, and why a pin is suspended" {
     "I2|DB Ent 2016 at 모바일|P1||3|0|",
     "I2|DB Ent 2016 at 모바일|P3||0|1|Pin suspended: it expired on 2026-12-31",
   ]
+}
+
+test "two pins between the same rows add up" {
+  audit = with_saved_pins(audit_of([bought(9)], [installed(7)]), [pin(1, 1, 2), pin(1, 1, 3)])
+  expect Sheet.allocation.tabulate(Coverage(audit)).rows.map(row => row.cells.join("|"))
+    == ["I1|DB Std 2019 at 본사|P1||7|5|"]
 }
 
 fn column_total(table: Table, column: Int) -> Int {
