@@ -1,7 +1,7 @@
 // A Session runs the view with no terminal.
-import ./audit { Audit }
+import ./audit { Assignment, Audit }
 import ./model { World }
-import ./samples { audit_of, bought, installed, pin }
+import ./samples { audit_of, bought, installed, pin, with_saved_pins }
 
 const up = "\x1b[A"
 const down = "\x1b[B"
@@ -242,6 +242,16 @@ test "the allocation sheet sets, lowers and removes pins" {
   expect screen.app.coverage.allocation.pinned == [pin(1, 1, 3), pin(1, 2, 1)]
   screen.press("d")
   expect screen.app.coverage.audit.pins == [pin(1, 1, 3)]
+}
+
+test "a file's pins can be removed, even if they're repeated or for no licenses" {
+  pins: List<Assignment> = each([pin(3, 1, 0)], [pin(1, 1, 1), pin(1, 1, 2)])
+  var screen = Screen(with_saved_pins(sample(), pins))
+  screen.press("3d")
+  screen.press("{down}d")
+  expect screen.app.coverage.audit == sample()
+  screen.press("d")
+  expect screen.shows("no pin to remove")
 }
 
 test "? lists the keys" {
