@@ -28,6 +28,7 @@ pub fn allocate(audit: Audit) -> Allocation {
   claim result.pinned == holding_pins(audit)
   claim is_lawful(audit, result.pinned + result.assigned)
   claim is_best(audit, result.pinned, result.assigned)
+  claim certificate.is_closed(audit, result.cut)
   claim result.shortfall
     == audit.installations.sum(row => row.count) - total(result.pinned + result.assigned)
 

@@ -20,7 +20,7 @@ pub fn obeys_terms(audit: Audit, assignments: [Assignment]) -> Bool {
 
 // Returns true if the cut shows that nothing could cover more than `assigned` does.
 pub fn meets_limit(audit: Audit, pinned: [Assignment], assigned: [Assignment], cut: Cut) -> Bool {
-  claim if result { is_best(audit, pinned, assigned) }
+  claim if result { is_best(audit, pinned, assigned) and is_closed(audit, cut) }
 
   if not check_closed(audit, cut) { return false }
   tally = Tally(pinned)
@@ -52,7 +52,7 @@ fn check_closed(audit: Audit, cut: Cut) -> Bool {
   })
 }
 
-spec fn is_closed(audit: Audit, cut: Cut) -> Bool {
+pub spec fn is_closed(audit: Audit, cut: Cut) -> Bool {
   every installation in audit.installations {
     every purchase in audit.purchases {
       if cut.installations.has(installation.id) and allows(purchase, installation, audit.date) {

@@ -5,7 +5,7 @@ import ./audit { Assignment, Audit, Installation, InstallationId, Purchase, Purc
 import ./links { Link, add_up_to, joins, licenses_from, licenses_on }
 import ./pins { Suspended }
 import ./rules { between, holding_pins, is_allowed, is_best, is_lawful, pin_holds }
-import ./shortages { Group }
+import ./shortages { Group, accounts_for, has_positions, is_true_of, left_short }
 
 pub type Coverage {
   pub readonly audit: Audit,
@@ -49,6 +49,18 @@ pub type Coverage {
     })
   }
   claim every link in @links { link.fault is not none or link.pinned <= link.licenses }
+  // Each group's figures are right, and however the unpinned licenses were assigned, it would be at
+  // least that short.
+  claim every group in @groups { is_true_of(@audit, @allocation.pinned, group) }
+  claim every group in @groups {
+    every other: List<Assignment> {
+      if is_lawful(@audit, @allocation.pinned + other) {
+        left_short(@audit, group, @allocation.pinned + other) >= group.needed - group.available
+      }
+    }
+  }
+  claim has_positions(@groups, @group_positions)
+  claim accounts_for(@audit, @allocation, @groups)
 
 pub fn Coverage.new(take audit: Audit) -> Coverage {
   claim result.audit == audit
@@ -62,9 +74,19 @@ pub fn Coverage.new(take audit: Audit) -> Coverage {
     allocation.shortfall - allocate(audit.without_pins()).shortfall
   }
 
-  var group_positions = Map<InstallationId, Size>()
-  for position, group in groups {
-    for id in group.installations { group_positions[id] = position }
+  group_positions = shortages.positions(groups)
+  if not shortages.check_totals(audit, allocation, groups, group_positions) {
+    panic("the groups don't add up to the shortfall")
+  }
+
+  prove every group in groups {
+    every other: List<Assignment> {
+      if is_lawful(audit, allocation.pinned + other) {
+        left_short(audit, group, allocation.pinned + other) >= group.needed - group.available
+      }
+    }
+  } by {
+    shortages.nothing_outside_helps(audit, allocation.pinned, group, other)
   }
 
   unclear_count = audit.purchases.count(row => not row.has_clear_terms())

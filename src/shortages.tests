@@ -31,6 +31,23 @@ test "shortages that share no license are separate, even if a pinned purchase al
   expect described(audit) == ["I1 P1: 2 for 1", "I2: 3 for 0"]
 }
 
+test "the check refuses groups that leave out a shortage, misplace one or have none" {
+  audit = audit_of(
+    [bought(1, "Std"), bought(1, "Ent"), bought(1, "Web")],
+    [installed(2, "Std"), installed(3, "Ent"), installed(1, "Web")],
+  )
+  allocation = allocate(audit)
+  right = groups(audit, allocation)
+  expect check_totals(audit, allocation, right, positions(right))
+
+  wrong: List<Group> = each(
+    [right[0]],
+    [Group { ..right[0], needed: 3 }, Group { ..right[1], needed: 2 }],
+    right + [Group { installations: [InstallationId(3)], needed: 1, available: 1 }],
+  )
+  expect not check_totals(audit, allocation, wrong, positions(wrong))
+}
+
 test "the groups explain the model's shortfall" (drawn: World) {
   world = drawn.each_density()
   audit = world.to_audit()
