@@ -111,6 +111,13 @@ pub fn Coverage.short(self, row: Installation) -> Int {
 pub fn Coverage.unused(self, row: Purchase) -> Int { row.count - @allocation.tally.used(row.id) }
 
 // Returns a position in `groups`.
-pub fn Coverage.group_of(self, id: InstallationId) -> Size? { try @group_positions.get(id) }
+pub fn Coverage.group_of(self, id: InstallationId) -> Size? {
+  claim match result {
+    some(at) => at < @groups.size and @groups[at].installations.has(id)
+    none => not @groups.any(group => group.installations.has(id))
+  }
+
+  try @group_positions.get(id)
+}
 
 pub fn group_label(position: Size) -> Text { "G{position + 1}" }

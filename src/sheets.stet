@@ -4,7 +4,7 @@ import unicode
 import extra/tui
 import ./audit { Installation, Purchase }
 import ./coverage { Coverage, group_label }
-import ./links { Link }
+import ./links { Link, licenses_from, licenses_on }
 
 pub table Sheet | title: Str {
   installations | "Installations"
@@ -71,6 +71,8 @@ pub type Table {
 }
 
 fn Table.new(take headings: List<Heading>, take rows: List<Row>) -> Table {
+  claim result.rows == rows and result.headings == headings
+
   var widths = headings.map(heading => tui.display_width(heading.title))
   for row in rows {
     for column, cell in row.cells {
@@ -107,7 +109,67 @@ fn sort_key(cell: Str) -> List<(Text, Int, Text)> {
   parts
 }
 
+spec fn has_number(cell: Text, number: Int) -> Bool { cell.bytes == signed_decimal(number) }
+
+spec fn has_label(cell: Text, letter: u8, number: Int) -> Bool {
+  cell.bytes == [letter] + signed_decimal(number)
+}
+
+// The figures are the ones that a reader would get by adding up the allocation sheet.
+spec fn shows_installation(cells: [Text], coverage: Coverage, row: Installation) -> Bool {
+  covered = licenses_on(coverage.links, row.id)
+  cells.size == InstallationColumn.all.size
+    and has_label(cells[Int(InstallationColumn.id)], 'I', Int(row.id))
+    and has_number(cells[Int(InstallationColumn.count)], row.count)
+    and has_number(cells[Int(InstallationColumn.covered)], covered)
+    and has_number(cells[Int(InstallationColumn.short)], row.count - covered)
+    and (every at, group in coverage.groups {
+      if group.installations.has(row.id) {
+        has_label(cells[Int(InstallationColumn.group)], 'G', at + 1)
+      }
+    })
+    and (cells[Int(InstallationColumn.group)].is_empty()
+      or coverage.groups.any(group => group.installations.has(row.id)))
+}
+
+spec fn shows_purchase(cells: [Text], coverage: Coverage, row: Purchase) -> Bool {
+  used = licenses_from(coverage.links, row.id)
+  date = coverage.audit.date
+  is_early = row.starts is some(first_day) and date < first_day
+  is_late = row.expires is some(last_day) and last_day < date
+  cells.size == PurchaseColumn.all.size
+    and has_label(cells[Int(PurchaseColumn.id)], 'P', Int(row.id))
+    and has_number(cells[Int(PurchaseColumn.count)], row.count)
+    and has_number(cells[Int(PurchaseColumn.used)], used)
+    and has_number(cells[Int(PurchaseColumn.unused)], row.count - used)
+    and (cells[Int(PurchaseColumn.status)] == "not started") == is_early
+    and (cells[Int(PurchaseColumn.status)] == "expired") == (is_late and not is_early)
+}
+
+spec fn shows_link(cells: [Text], link: Link) -> Bool {
+  cells.size == LinkColumn.all.size
+    and has_label(cells[Int(LinkColumn.installation)], 'I', Int(link.installation))
+    and has_label(cells[Int(LinkColumn.purchase)], 'P', Int(link.purchase))
+    and has_number(cells[Int(LinkColumn.licenses)], link.licenses)
+    and has_number(cells[Int(LinkColumn.pinned)], link.pinned)
+    and cells[Int(LinkColumn.note)].is_empty() == (link.fault is none)
+}
+
 pub fn Sheet.tabulate(self, coverage: Coverage) -> Table {
+  // Each sheet has one line for each of its rows, in order.
+  claim match self {
+    :installations => result.rows.size == coverage.audit.installations.size
+      and every at, row in coverage.audit.installations {
+        shows_installation(result.rows[at].cells, coverage, row)
+      }
+    :purchases => result.rows.size == coverage.audit.purchases.size
+      and every at, row in coverage.audit.purchases {
+        shows_purchase(result.rows[at].cells, coverage, row)
+      }
+    :allocation => result.rows.size == coverage.links.size
+      and every at, link in coverage.links { shows_link(result.rows[at].cells, link) }
+  }
+
   match self {
     :installations => Table(
       InstallationColumn.all.map(column => Heading { title: column.title, kind: column.kind }),
@@ -125,6 +187,8 @@ pub fn Sheet.tabulate(self, coverage: Coverage) -> Table {
 }
 
 fn installation_row(coverage: Coverage, row: Installation) -> Row {
+  claim shows_installation(result.cells, coverage, row)
+
   group = coverage.group_of(row.id)
   cells = InstallationColumn.all.map(column => match column {
     :id => row.id.label()
@@ -166,6 +230,8 @@ fn status_on(row: Purchase, date: Date) -> Status {
 }
 
 fn purchase_row(coverage: Coverage, row: Purchase) -> Row {
+  claim shows_purchase(result.cells, coverage, row)
+
   status = status_on(row, coverage.audit.date)
   cells = PurchaseColumn.all.map(column => match column {
     :id => row.id.label()
@@ -186,6 +252,8 @@ fn purchase_row(coverage: Coverage, row: Purchase) -> Row {
 }
 
 fn link_row(coverage: Coverage, link: Link) -> Row {
+  claim shows_link(result.cells, link)
+
   cells = LinkColumn.all.map(column => match column {
     :installation => link.installation.label()
     :installed => describe(coverage.audit.installation(link.installation))

@@ -19,11 +19,7 @@ pub data Group {
   available: Int = 0,
 }
 
-pub fn Group.shortfall(self) -> Int {
-  claim result == @needed - @available
-
-  @needed - @available
-}
+pub fn Group.shortfall(self) -> Int { @needed - @available }
 
 // How many of the group's installations these assignments leave without a license.
 pub spec fn left_short(audit: Audit, group: Group, assignments: [Assignment]) -> Int {
