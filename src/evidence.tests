@@ -1,3 +1,4 @@
+import ./model { World }
 import ./samples { audit_of, bought, installed, pin }
 
 test "the evidence has the totals, the allocation, the groups and what they follow from" {
@@ -43,4 +44,95 @@ test "the evidence has the totals, the allocation, the groups and what they foll
 test "a spreadsheet can't run a name or change a release" {
   text = to_csv(Coverage(audit_of([], [installed(1, release: "8.10", product: "=1+1")])))
   expect text.contains("'=1+1") and text.contains("'8.10")
+}
+
+// Returns the rows between two sections' titles, by their headings.
+fn section(rows: [List<Text>], title: Str, next_title: Str) -> List<Map<Text, Text>> {
+  start = rows.find_where(row => row[0].starts_with(title)) else panic("there's no {title}")
+  end = rows.find_where(row => row[0].starts_with(next_title)) else rows.size
+  headings = rows[start + 1]
+  rows[start + 2..end].map(
+    row => Map.of_pairs(List.filled_by(row.size, at => (headings[at], row[at])))
+  )
+}
+
+fn number(cell: Str) -> Int { cell.to_int() else panic("{cell} isn't a number") }
+
+// Returns the place in the model of a row such as P3.
+fn place(label: Str) -> Int { number(label[1..]) - 1 }
+
+fn day_text(day: Int?) -> Text {
+  if day is some(known) { "2027-01-0{known}" } else { "" }
+}
+
+test "a reader who has only the evidence finds what the model does" (drawn: World) {
+  world = drawn.each_density()
+  rows = csv.rows(to_csv(Coverage(world.to_audit())), ',')
+  (pins, holding) = (world.placed_pins(), world.holding_pins())
+  (installed_count, shortfall) =
+    (world.installations.sum(row => row.count), world.least_shortfall())
+  expect rows[2..7].map(row => number(row[1])) == [
+    installed_count,
+    installed_count - shortfall,
+    shortfall,
+    shortfall - World { ..world, pins: [] }.least_shortfall(),
+    pins.size - holding.size,
+  ]
+
+  var unused = world.purchases.map(row => Int(row.count))
+  var short = world.installations.map(row => Int(row.count))
+  var pairs = Set<(Int, Int)>()
+  for link in section(rows, "Allocation", "Shortage groups") {
+    (p, i, licenses) = (place(link["From"]), place(link["ID"]), number(link["Licenses"]))
+    here = pins.filter(one => one.0 == p and one.1 == i)
+    is_suspended = here.any(one => not holding.has(one))
+    expect pairs.add((p, i)) and (licenses == 0 or world.purchases[p].fits(world.installations[i]))
+    expect number(link["Pinned"]) == here.sum(one => one.2)
+    expect link["Note"].starts_with("Pin suspended") == is_suspended
+    expect is_suspended or licenses >= number(link["Pinned"])
+    unused[p] -= licenses
+    short[i] -= licenses
+  }
+
+  expect pins.all(one => pairs.has((one.0, one.1)))
+  expect (unused + short).all(left => left >= 0) and short.sum() == shortfall
+
+  rest = world.after_pins()
+  var labels = List<Text>.filled(short.size, "")
+  for group in section(rows, "Shortage groups", "Installations") {
+    members = group["Installations"].words().map(label => place(label))
+    shared = group["Purchases"].words().map(label => place(label))
+    expect number(group["Needed"]) == members.sum(i => rest.installations[i].count)
+    expect number(group["Available"]) == shared.sum(p => rest.purchases[p].count)
+    expect number(group["Short"]) == members.sum(i => short[i])
+    for i in members { labels[i] = group["Group"] }
+  }
+
+  installations = section(rows, "Installations", "Purchases")
+  expect installations.size == short.size
+  for row in installations {
+    i = place(row["ID"])
+    count = world.installations[i].count
+    expect [row["Count"], row["Covered"], row["Short"]].map(cell => number(cell))
+      == [count, count - short[i], short[i]]
+    expect row["Group"] == labels[i] and (short[i] == 0 or not labels[i].is_empty())
+  }
+
+  purchases = section(rows, "Purchases", "The end")
+  expect purchases.size == unused.size
+  for row in purchases {
+    p = place(row["ID"])
+    model = world.purchases[p]
+    expect [row["Count"], row["Used"], row["Unused"]].map(cell => number(cell))
+      == [model.count, model.count - unused[p], unused[p]]
+    expect (row["Starts"], row["Expires"]) == (day_text(model.first_day), day_text(model.last_day))
+    expect row["Status"]
+      == if model.first_day == 8 {
+        "not started"
+      } else if model.last_day == 6 {
+        "expired"
+      } else {
+        "valid"
+      }
+  }
 }

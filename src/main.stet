@@ -82,6 +82,8 @@ fn State.save_changes(edit self) {
 }
 
 fn export(edit app: App) {
+  claim before files.save_numbered(_, _, text) { text == evidence.to_csv(old app.coverage.value) }
+
   coverage = app.coverage
   name = files.save_numbered(
     evidence.file_stem(coverage.value),

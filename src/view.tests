@@ -1,5 +1,7 @@
 // A Session runs the view with no terminal.
+import csv
 import ./audit { Assignment, Audit }
+import ./evidence
 import ./model { World }
 import ./samples { audit_of, bought, installed, pin, with_saved_pins }
 
@@ -260,6 +262,19 @@ test "? lists the keys" {
   expect screen.shows("set the audit date") and screen.app.coverage.audit == sample()
   screen.press("\x1b")
   expect not screen.shows("set the audit date")
+}
+
+test "the evidence has the screen's totals and each row of its sheets" (world: World) {
+  set_time_limit(120s)
+  var screen = Screen(world.each_density().to_audit(), (200, 60))
+  rows = csv.rows(evidence.to_csv(screen.app.coverage.value), ',')
+  lines = rows.map(row => row.map(cell => cell.trim_prefix("'")).join(" ").words().list().join(" "))
+  expect screen.shows(lines[1..5].join(" "))
+  for position, sheet in Sheet.all {
+    screen.press("{position + 1}")
+    start = lines.find("{sheet.title}") else panic("there's no {sheet.title}")
+    expect screen.shows(lines[start + 1..start + 2 + screen.app.table.rows.size].join(" "))
+  }
 }
 
 const any_keys: List<Text> = [
