@@ -1,3 +1,5 @@
+import ./audit { InstallationId, PurchaseId }
+import ./model { World }
 import ./samples { audit_of, bought, installed, pin }
 
 fn sample() -> Coverage {
@@ -61,4 +63,101 @@ test "a purchase shows its terms and where it goes" {
       I1 DB Std 2019 at 본사: 2 (2 pinned)
     """
   expect text_of(purchase(sample(), sample().audit.purchases[2])).contains("covers nothing")
+}
+
+test "a group's purchase has only what isn't pinned, whichever row is selected" {
+  coverage = Coverage(
+    audit_of(
+      [bought(5), bought(1, starts: "2027-01-08"), bought(0)],
+      [installed(9), installed(2, "Ent")],
+      [pin(1, 2, 2)],
+    )
+  )
+  group = """
+    Group G1 is 6 short at best: it needs 9 licenses and has 3.
+    Competing installations
+      I1 DB Std 2019 at 본사: needs 9, short 6
+    Licenses that they can use
+      P1: has 3 (besides 2 pinned), for any edition, any release, any subsidiary
+    """
+  expect text_of(purchase(coverage, coverage.audit.purchases[0])).contains(group)
+  expect text_of(installation(coverage, coverage.audit.installations[0])) == """
+    {group}
+    Assigned to I1
+      P1: 3
+    Purchases that can't help I1
+      P2 (1 unused): it doesn't start until 2027-01-08
+      P3: its count is 0
+    """
+}
+
+// Returns the lines under a heading, each with the place in the model of the row that it names.
+fn items(explanation: Explanation, heading: Str) -> List<(Int, Text)> {
+  start = explanation.lines.find_where(line => line.text.starts_with(heading)) else return []
+  rest = explanation.lines[start + 1..]
+  rest[..rest.find_where(line => not line.text.starts_with("  ")) else rest.size].map(
+    line => (number_at(line.text[3..]) - 1, line.text)
+  )
+}
+
+fn number_at(text: Str) -> Int {
+  text[..text.bytes.find_where(byte => not byte.is_digit()) else text.size].to_int()
+    else panic("{text} doesn't start with a number")
+}
+
+fn number_after(text: Str, words: Str) -> Int? { number_at(try text.cut_text(words).1) }
+
+test "an explanation's figures are the model's, and add up to its verdict" (drawn: World) {
+  world = drawn.each_density()
+  (coverage, rest) = (Coverage(world.to_audit()), world.after_pins())
+  for i, model in world.installations {
+    row = coverage.audit.installation(InstallationId(u32(i + 1)))
+    explanation = installation(coverage, row)
+    assigned = items(explanation, "Assigned to").sum(item => number_after(item.1, ": ") else -1)
+    verdict = explanation.lines[0].text
+    if verdict.starts_with("Covered") {
+      expect assigned == model.count
+      continue
+    }
+
+    rivals = items(explanation, "Competing installations")
+    shared = items(explanation, "Licenses that they can use")
+    members = rivals.map(item => rest.installations[item.0])
+    for (at, text) in rivals {
+      expect number_after(text, ": needs ") == rest.installations[at].count
+      if at == i {
+        expect assigned + (number_after(text, ", short ") else 0) == model.count
+      }
+    }
+
+    for (at, text) in shared {
+      expect number_after(text, ": has ") == rest.purchases[at].count
+    }
+
+    shortfall = World { ..rest, installations: members }.least_shortfall()
+    expect rivals.any(item => item.0 == i)
+    expect number_after(verdict, " is ") == shortfall
+    expect rivals.sum(item => number_after(item.1, ", short ") else 0) == shortfall
+    expect number_after(verdict, " needs ") == members.sum(member => member.count)
+    expect number_after(verdict, " has ") == shared.sum(item => rest.purchases[item.0].count)
+
+    // Each purchase of the product either could cover this row, or has a line that says why not.
+    misses = items(explanation, "Purchases that can't help")
+    for p, left in rest.purchases {
+      could_help = left.count > 0 and left.fits(model)
+      is_for_product = left.product is not none and left.product == model.product
+      expect not could_help or shared.any(item => item.0 == p)
+      expect misses.any(item => item.0 == p) == (is_for_product and not could_help)
+    }
+  }
+}
+
+test "a purchase's explanation accounts for the licenses that it says are used" (drawn: World) {
+  world = drawn.each_density()
+  coverage = Coverage(world.to_audit())
+  for p, model in world.purchases {
+    explanation = purchase(coverage, coverage.audit.purchase(PurchaseId(u32(p + 1))))
+    used = items(explanation, "Assigned from").sum(item => number_after(item.1, ": ") else -1)
+    expect explanation.lines[0].text.contains(". {used} of {model.count} license")
+  }
 }
