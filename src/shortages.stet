@@ -86,7 +86,6 @@ pub fn groups(audit: Audit, allocation: Allocation) -> List<Group> {
   add_installations(edit by_root, installations, roots[..installations.size], pinned)
   add_purchases(edit by_root, purchases, roots[installations.size..], pinned)
 
-  spec all_pinned = allocation.pinned
   proof installations_add_up(
     audit,
     allocation,
@@ -99,10 +98,10 @@ pub fn groups(audit: Audit, allocation: Allocation) -> List<Group> {
   proof rivals_share_groups(audit.date, pinned, installations, purchases, roots, by_root)
   proof groups_are_apart(by_root, installations, roots[..installations.size], pinned)
   prove if certificate.is_closed(audit, allocation.cut) {
-    every _, group in by_root { is_isolated(audit, all_pinned, group) }
+    every _, group in by_root { is_isolated(audit, allocation.pinned, group) }
   } by {
     prove every row in audit.purchases {
-      if allocation.cut.purchases.has(row.id) and used(all_pinned, row.id) < row.count {
+      if allocation.cut.purchases.has(row.id) and used(allocation.pinned, row.id) < row.count {
         purchases.has(row)
       }
     }
@@ -123,14 +122,6 @@ fn find_roots(installations: [Installation], purchases: [Purchase], date: Date) 
 
   var rivals = graph.UnionFind.new()
   for i, installation in installations {
-    invariant every j in 0..i {
-      every q, purchase in purchases {
-        if allows(purchase, installations[j], date) {
-          rivals.smallest_in_set(j) == rivals.smallest_in_set(installations.size + q)
-        }
-      }
-    }
-
     for p, purchase in purchases {
       invariant every j in 0..=i {
         every q, other in purchases {
@@ -209,16 +200,12 @@ pub fn positions(groups: [Group]) -> Map<InstallationId, Size> {
 
   var found = Map<InstallationId, Size>()
   for position, group in groups {
-    invariant every id, at in found { at < position and groups[at].installations.has(id) }
     invariant every at in 0..position {
       every id in groups[at].installations { found.has(id) }
     }
 
     for done, id in group.installations {
       invariant every other, at in found { at <= position and groups[at].installations.has(other) }
-      invariant every at in 0..position {
-        every other in groups[at].installations { found.has(other) }
-      }
 
       invariant every other in group.installations[..done] { found.has(other) }
 

@@ -1,6 +1,7 @@
 // Why each group is as short as it says.
 part of shortages
 
+// Each row is in the group of its root and no other, and a group needs what its rows do.
 spec fn has_installations(
   by_root: Map<Size, Group>,
   rows: [Installation],
@@ -66,7 +67,8 @@ pub proof fn nothing_outside_helps(
 
   prove every row in audit.purchases { used(other, row.id) <= row.count - used(pinned, row.id) }
   prove every one in other { is_allowed(audit, one) }
-  prove every one in other { one.count <= used(other, one.purchase) }
+
+  // Whatever covers one of the group's installations is one of the group's own licenses.
   prove every one in other {
     if one.count > 0 and group.installations.has(one.installation) {
       group.purchases.has(one.purchase)
@@ -75,7 +77,6 @@ pub proof fn nothing_outside_helps(
 
   comes_from_inside(audit, group, other)
   prove given(audit, group, other) <= group.available
-  prove left_short(audit, group, pinned + other) == group.needed - received(audit, group, other)
 }
 
 spec fn received(audit: Audit, group: Group, assignments: [Assignment]) -> Int {
@@ -110,8 +111,6 @@ proof fn comes_from_inside(audit: Audit, group: Group, assignments: [Assignment]
     prove received(audit, group, [last]) <= given(audit, group, [last])
     prove received(audit, group, assignments)
       == received(audit, group, before) + received(audit, group, [last])
-    prove given(audit, group, assignments)
-      == given(audit, group, before) + given(audit, group, [last])
   }
 }
 
@@ -155,22 +154,6 @@ proof fn installations_add_up(
   }
 
   claim every _, group in by_root { group.needed == left_short(audit, group, allocation.pinned) }
-
-  prove every row in rows {
-    audit.installations.has(row) and allocation.cut.installations.has(row.id)
-  }
-
-  prove every _, group in by_root {
-    group.needed == left_short(audit, group, allocation.pinned)
-  } by {
-    sum_of_members(
-      audit.installations,
-      rows,
-      row => allocation.cut.installations.has(row.id),
-      row => group.installations.has(row.id),
-      row => row.count - covered(allocation.pinned, row.id),
-    )
-  }
 }
 
 proof fn purchases_add_up(
@@ -193,19 +176,9 @@ proof fn purchases_add_up(
     group.available == left_unused(audit, group, allocation.pinned)
   }
 
-  prove every row in rows {
-    audit.purchases.has(row)
-      and allocation.cut.purchases.has(row.id)
-      and row.count > pinned.used(row.id)
-  }
-
   prove every _, group in by_root {
     group.available == left_unused(audit, group, allocation.pinned)
   } by {
-    prove every row in audit.purchases {
-      if group.purchases.has(row.id) { rows.has(row) }
-    }
-
     sum_of_members(
       audit.purchases,
       rows,
@@ -241,18 +214,6 @@ proof fn rivals_share_groups(
           group.purchases.has(purchase.id)
         }
       }
-    }
-  }
-
-  prove every root, group in by_root {
-    every i, row in installations {
-      if group.installations.has(row.id) { roots[i] == root }
-    }
-  }
-
-  prove every root, group in by_root {
-    every p, row in purchases {
-      if roots[installations.size + p] == root { group.purchases.has(row.id) }
     }
   }
 }
