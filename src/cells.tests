@@ -16,6 +16,19 @@ test "a date has its year first, and has to exist" {
   ) fails Refusal { .. }
 }
 
+test "a purchase's date is only cleared by a blank, and not by a slip" {
+  var row = bought(1, starts: "2026-01-01", expires: "2026-12-31")
+  column: PurchaseColumn = each(:starts, :expires)
+  expect set_purchase(edit row, column, "2026-13-01") fails Refusal { .. }
+  set_purchase(edit row, column, " ")
+  expect (row.starts is none, row.expires is none) == (column is :starts, column is :expires)
+}
+
+test "any date that's taken can be saved and read back" {
+  dated = audit.Audit(read_date(each("0000-01-01", "0001-01-01", "9999-12-31")))
+  expect audit.Audit.from_saved(dated.to_saved()) == dated
+}
+
 const ranges_in_words: List<Text> = [
   "2016 to 2019", "2019 and older", "2019 이하", "2019이하", "2016 이상", "2016부터 2019까지",
   "2016 and newer", "2019 only", "2016 or 2019", "2019 or earlier", "up to 2019", "upto2019",

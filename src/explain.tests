@@ -65,6 +65,11 @@ test "a purchase shows its terms and where it goes" {
   expect text_of(purchase(sample(), sample().audit.purchases[2])).contains("covers nothing")
 }
 
+test "a purchase is offered with each of its terms" {
+  expect offer(bought(1200, "Std", "2016..2019", "본사, 모바일"))
+    == "P0: has 1,200, for Std, 2016 to 2019, 본사 or 모바일"
+}
+
 test "a group's purchase has only what isn't pinned, whichever row is selected" {
   coverage = Coverage(
     audit_of(

@@ -123,7 +123,11 @@ test "a stranger's version is never overwritten, however often the save is tried
 
 test "a new audit is saved at its first change, and not before" with scenarios {
   with_audit(() => {
-    expect quit(launch("new.json")) == 0 and read_file("new.json") is none
+    program = launch("new.json")
+
+    // That's the day on which the simulated clock starts.
+    expect screen(program).contains("Audit date 2027-03-01")
+    expect quit(program) == 0 and read_file("new.json") is none
     expect run_command("new.json", input: "t2027-03-31\rq", has_terminal: true).exit_code == 0
     press(launch("new.json"), "", "Audit date 2027-03-31")
   })

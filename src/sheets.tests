@@ -1,4 +1,5 @@
 import ./model { World }
+import ./names { Name }
 import ./samples { audit_of, bought, installed, pin, with_saved_pins }
 
 fn sample() -> Coverage {
@@ -49,6 +50,16 @@ test "the allocation shows each link, and why a pin is suspended" {
     "I2|DB Ent 2016 at 모바일|P1||3|0|",
     "I2|DB Ent 2016 at 모바일|P3||0|1|Pin suspended: it expired on 2026-12-31",
   ]
+}
+
+test "a purchase is shown with its own reference and all of its terms" {
+  terms = bought(3, "Std", "2016..2019", "본사", starts: "2026-01-02", expires: "2028-03-04")
+  purchases = [bought(1, product: "OS"), Purchase { ..terms, reference: Name("PO-7") }]
+  coverage = Coverage(audit_of(purchases, [installed(2)]))
+  expect Sheet.purchases.tabulate(coverage).rows[1].cells.join("|")
+    == "P2|PO-7|DB|Std|2016..2019|본사|2026-01-02|2028-03-04|3|2|1|valid"
+  expect Sheet.allocation.tabulate(coverage).rows[0].cells.join("|")
+    == "I1|DB Std 2019 at 본사|P2|PO-7|2|0|"
 }
 
 test "two pins between the same rows add up" {

@@ -72,6 +72,7 @@ test "pins that cost coverage or can't hold are pointed out" {
   audit.set_pin(pin(1, 1, 3))
   audit.set_pin(pin(3, 2, 1))
   expect Screen(audit).shows("1 pin suspended, pins cost 3")
+  expect Screen(audit).shows("Installed 1,506 Covered 1,501 Short 5")
 }
 
 test "a file with a term that would be misread opens, and points it out until it's mended" {
