@@ -11,6 +11,9 @@
   8" therefore leaves out 8.4. Where a vendor's numbers aren't in order of age, list the releases.
 - **Does a higher edition cover a lower one, or a parent company its subsidiaries?** Only if the
   purchase names them. Nothing is inferred.
+- **Should a name that no installation has be pointed out?** Only its spelling is judged here. So a
+  typing slip, or a list that could be one name, such as `Standard/Enterprise`, `Standard and Web` or
+  `2016.2019`, is taken as one. The shortage's explanation then names the term that rules it out.
 
 ## Rules that must always hold
 

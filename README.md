@@ -55,26 +55,52 @@ Cells take Hangul, but switch the input method to English for the letter keys.
 | Releases | `2019` for just that, `..2019` for that and older, `2016..2019`, `2016~2019`, `XP, 7..10`, `*` |
 | Starts, Expires | `2027-06-30`, `2027.6.30`, `20270630`, or blank for no limit |
 
+A term in words, such as `2019 and older`, `2019 이하` or `Standard or Web`, is refused. If a release
+really has other words in its name, join them with `_`, as in `8_Stream`.
+
 ## How sure it is
 
-**Checked on every calculation, by a check that's proved.** The maximum flow itself isn't proved. Its
-answer is checked before it's used, and one that failed would stop with an error and not be shown.
-It's proved of any answer that passes that:
+**Checked on every calculation, by checks that are proved.** The maximum flow itself isn't proved.
+Its answer is checked before it's used, and one that failed would stop with an error and not be
+shown. It's proved of any answer that passes that:
 
 - Each license covers at most one installation, and no installation is covered twice.
-- A license only covers an installation that it matches in product, edition, release and subsidiary,
-  and only between its dates. Whether a given name or release matches a term is only tested.
+- A license only covers an installation of its product whose edition, release and subsidiary it
+  lists, and only between its dates. This starts from the terms as they were read. Turning what you
+  type into a name, a release or a range is only tested.
 - Apart from the pins, no rearrangement could cover more, and the total shortfall is the number
   installed less the number covered.
 - The same rows in another order have the same total shortfall.
+- Each shortage group needs and has the numbers that it gives, and no unpinned license outside it
+  allows any of its rows, so no rearrangement could leave it less short. Every short row is in just
+  one group, and the groups' shortfalls add up to the total. That a group has no more rows than it
+  should is only tested.
+- The allocation sheet has every license that's used and every pin. A pin there is either kept or has
+  a note. The ids, counts and groups on the other two sheets agree with it, and a purchase is called
+  expired or not started just when its dates rule it out. This stops at the cells' text: drawing
+  them, and writing them to the evidence, are only tested.
 
-**Proved.** A pin is kept exactly when its terms allow it and neither of its rows has too many
-pinned, so if all the pins can be kept, they are. The functions that move and sort rows change
-nothing but their order.
+**Proved.**
 
-**Only tested.** That the flow always passes the check, the shortage groups and the cost of pins are
-compared with an exhaustive search on small audits. Reading cells, the screen, undo, the evidence
-and saving have tests, which include a power cut, a failing disk and two auditors on one file.
+- A pin is kept exactly when its terms allow it and neither of its rows has too many pinned, so if
+  all the pins can be kept, they are.
+- The functions that move and sort rows change nothing but their order, and a new row gets an id
+  that no other has.
+- Undo brings back the audit as it was before the last change, redo reverses that, and a new change
+  clears what could be redone. The limit of 200 is only tested.
+- Every edit, undo and redo marks the audit as changed. That the screen then saves it at once is only
+  tested.
+- When the screen closes, the audit is either the one that was opened or last saved, or else it's
+  rescued to a new file or printed. This doesn't cover a crash or a kill.
+- The audit's file is only replaced by a call that first compares it with what this program last read
+  or wrote, and other files are only written by a call that won't replace one. Those calls are the
+  standard library's. A write by another kind of program just after that comparison can be lost.
+
+**Only tested.** That the flow always passes the checks, the cost of pins, and the figures in the
+evidence and the explanations are compared with an exhaustive search on small audits, which have
+every kind of term. The evidence is also compared with the screen, and undo and the row keys with a
+plain list. Reading cells, the sheets' other columns, the screen, the file's format and saving have
+tests, which include a power cut, a failing disk and two auditors on one file.
 
 Every edit recalculates the whole audit. That takes about half a second for 5,000 purchases and
 5,000 installation rows over 200 products, a second for 2,000 of each that all compete for one
