@@ -37,8 +37,9 @@
   `2019 and older`, `2019 이하` or `any`. The only words that may stand beside a number are single
   letters and the usual tags, such as SP, LTS and Update. Any other release has its words joined by
   `_`, as in `8_Stream`, which is the same release as 8 Stream.
-- A file whose purchase has a term that a cell would refuse as misleading still opens. The term is
-  read as one name, and the purchase has the status "unclear terms" until it's typed again.
+- A file still opens if a purchase has a term in words, or with a full-width comma or star. The term
+  is read as one name, and the purchase is pointed out until it's typed again. Between its dates, its
+  status is "unclear terms".
 - A count is from 0 to 1,000,000,000.
 - A new or copied row has a count of 0. A new purchase starts with `*` for each term.
 - A new row's id is the next after the highest, or the lowest free one if that's 4294967295.

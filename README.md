@@ -77,8 +77,8 @@ shown. It's proved of any answer that passes that:
   should is only tested.
 - The allocation sheet has every license that's used and every pin. A pin there is either kept or has
   a note. The ids, counts and groups on the other two sheets agree with it, and a purchase is called
-  expired or not started just when its dates rule it out. This stops at the cells' text: drawing
-  them, and writing them to the evidence, are only tested.
+  expired or not started just when its dates rule it out. This stops at the cells' text: keeping
+  them up to date on the screen, and writing them to the evidence, are only tested.
 
 **Proved.**
 

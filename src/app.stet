@@ -46,6 +46,16 @@ pub type App {
     @revision > old @revision or @coverage.audit == old @coverage.audit
   }
   claim every method { @revision >= old @revision }
+  // Any other method either leaves the audit and its history alone, or can be undone.
+  claim every method except [recalculate, go_to, undo, redo] {
+    if @coverage.audit == old @coverage.audit {
+      @earlier == old @earlier and @undone == old @undone
+    } else {
+      @earlier.last() is some(step)
+        and step.audit.value == old @coverage.audit
+        and @undone.is_empty()
+    }
+  }
 
 pub fn App.new(take audit: Audit) -> App {
   coverage = Frozen.of(Coverage(audit))
