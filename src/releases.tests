@@ -25,6 +25,15 @@ test "releases are ordered by their numbers" {
   }
 }
 
+test "a service pack of 2008 is older than 2008 R2" {
+  expect permits("..2008 R2", "2008 SP2")
+  expect not permits("2008 R2..", "2008 SP2") and not permits("..2008 SP2", "2008 R2")
+}
+
+test "an update isn't made older by how it's spelled" {
+  expect not permits("..8 Update 202", "8u391") and not permits("..11g Release 1", "11g R2")
+}
+
 test "a release that's blank or has no number is in no range" {
   expect not permits(each("..10", "1.."), each("", "XP"))
   expect permits("XP, 7..10", "xp") and permits("*", each("", "XP"))
