@@ -34,6 +34,13 @@ test "an update isn't made older by how it's spelled" {
   expect not permits("..8 Update 202", "8u391") and not permits("..11g Release 1", "11g R2")
 }
 
+test "a letter on its own is in alphabetical order, even r or u" {
+  in_order = ["1.1.1", "1.1.1q", "1.1.1r", "1.1.1s", "1.1.1u", "1.1.1v", "1.1.2"]
+  for i, bound in in_order {
+    for j, release in in_order { expect permits("..{bound}", release) == (j <= i) }
+  }
+}
+
 test "a release that's blank or has no number is in no range" {
   expect not permits(each("..10", "1.."), each("", "XP"))
   expect permits("XP, 7..10", "xp") and permits("*", each("", "XP"))
@@ -53,6 +60,50 @@ test "dotted releases are ordered as their numbers are" (a: (u16, u8), b: (u16, 
   expect permits("..{b.0}.{b.1}", "{a.0}.{a.1}") == (a <= b)
   expect permits("{b.0}.{b.1}..", "0{a.0}.{a.1}.0") == (a >= b)
   expect permits("{b.0}.{b.1}", "{a.0}.0{a.1}") == (a == b)
+}
+
+type Small = Int where 1 <= it <= 12
+type Reissue = Int where 1 <= it <= 3
+
+// The stages of a release's life, in order.
+table Stage | spellings: Str {
+  alpha     | " alpha #, Alpha#"
+  beta      | " Beta #,-beta#"
+  preview   | " Preview #"
+  candidate | " RC#,-rc.#"
+  shipped   | ", RTM, GA"
+  serviced  | ""
+}
+
+// A vendor has one way to name its fixes.
+table Fixes | spellings: Str {
+  packs     | " SP#, sp #"
+  updates   | " Update #, U#,u#"
+  rollups   | " CU#, RTM CU#"
+  patches   | " Patch #"
+}
+
+// A release such as 2008 R2 SP1. Its first issue has no R.
+data Dated { year: Reissue, issue: Reissue, stage: Stage, step: Small, spelling: u8 }
+
+fn Dated.age(self) -> (Int, Int, Int, Int) {
+  (@year, @issue, Int(@stage), if @stage is :shipped { 0 } else { @step })
+}
+
+fn Dated.written(self, fixes: Fixes) -> Text {
+  word = if @spelling >= 128 { "R" } else { "Release " }
+  issue = if @issue == 1 { "" } else { " {word}{@issue}" }
+  forms = (if @stage is :serviced { fixes.spellings } else { @stage.spellings }).split(',').list()
+  "{2007 + @year}{issue}{forms[@spelling % forms.size].replace("#", "{@step}")}"
+}
+
+test "releases are ordered by age, whatever their words" (a: Dated, b: Dated, fixes: Fixes) {
+  // Each is also tried with more in common, so that the later words decide.
+  other = each(b, Dated { ..b, year: a.year }, Dated { ..b, year: a.year, issue: a.issue })
+  (found, bound) = (a.written(fixes), other.written(fixes))
+  expect permits("..{bound}", found) == (a.age() <= other.age())
+  expect permits("{bound}..", found) == (a.age() >= other.age())
+  expect permits(bound, found) == (a.age() == other.age())
 }
 
 test "an installation has one release, not a range or a list" {
