@@ -32,14 +32,17 @@
 - In a term or a release, a full-width comma, star, letter or digit is typed as the usual one.
 - One edition or subsidiary can't look like a list or a wildcard, in a term or in an installation. So
   it can't have a comma, `*`, `;`, `、` or a word such as `or`, `및` or `이하`, or be `all` or `전체`.
+- After the same number, a preview (alpha, beta, preview, RC) is older than the release itself, then
+  come its service packs, updates and other words, and then R2. Words of one kind are in alphabetical
+  order. `Release 2` is `R2`, `8u202` is `8 Update 202`, and `2019 RTM` or `2019 GA` is `2019`.
 - 8, 8.0 and 08 are one release. One that doesn't start with a number, such as XP, is in no range.
 - A release that would be misread is refused, such as `2016-2019`, `<=2019`, `8.x`, `2016 2019`,
   `2019 and older`, `2019 이하` or `any`. The only words that may stand beside a number are single
   letters and the usual tags, such as SP, LTS and Update. Any other release has its words joined by
   `_`, as in `8_Stream`, which is the same release as 8 Stream.
-- A file still opens if a purchase has a term in words, or with a full-width comma or star. The term
-  is read as one name, and the purchase is pointed out until it's typed again. Between its dates, its
-  status is "unclear terms".
+- A file still opens if a purchase has a term in words, or with a full-width comma or star, or a
+  range that's backward within one number, such as `8.10..8.9`. The term is read as it stands, and the
+  purchase is pointed out until it's typed again. Between its dates, its status is "unclear terms".
 - A count is from 0 to 1,000,000,000.
 - A new or copied row has a count of 0. A new purchase starts with `*` for each term.
 - A new row's id is the next after the highest, or the lowest free one if that's 4294967295.

@@ -49,6 +49,12 @@ test "a range that lacks a dot is refused" {
   expect read_releases(each("2019-", "2019 - ", "-XP", ".2019", "7, .2019")) fails Refusal { .. }
 }
 
+test "a range that's backward is refused, but one in a file is only unclear" {
+  typed = each("2008 R2..2008 SP2", "10..10 RC1", "8.10..8.9")
+  expect read_releases(typed) fails Refusal { .. }
+  expect not bought(1, releases: typed).has_clear_terms()
+}
+
 test "the panel's own words for a term are never taken as another term" {
   term = read_releases(each("*", "2019", "XP", "..2019", "2016..", "2016..2019", "XP, 7..10"))
   expect (read_releases(term.in_words()) catch _ { term }) == term

@@ -3,12 +3,13 @@ import unicode
 import ./names
 
 // A run of digits or of letters in a release. A number is its count of digits and then those
-// digits, so that numbers of any length sort by value. A word has a count of 0.
+// digits, so that numbers of any length sort by value. A word has a rank of 0 or less in its place.
 type Part = (Int, Text)
 
 const zero: Part = (1, "0")
 
-// A release, such as 2019, 8.10, 19c, 2012 R2 or XP. It's blank if it isn't known.
+// A release, such as 2019, 8.10, 19c, 2012 R2 or XP. It's blank if it isn't known. Its parts
+// sort by age.
 pub type Release { spelling: Text, parts: List<Part> }
 
 pub Release is Shown, FromText {
@@ -22,7 +23,7 @@ pub Release is Shown, FromText {
     // A dot at either end would run into the dots of a range.
     spaced = unicode.words(text).join(" ")
     spelling = unicode.trim_where(spaced, is_separator)
-    Release { spelling, parts: try split_parts(unicode.name_key(spelling)) }
+    Release { spelling, parts: by_age(try split_parts(unicode.name_key(spelling))) }
   }
 }
 
@@ -30,7 +31,8 @@ pub fn Release.unknown() -> Release { Release { spelling: "", parts: [] } }
 
 fn is_separator(c: Char) -> Bool { c is ' ' | '.' | '-' | '_' }
 
-// Returns none for a symbol such as < or +, which would mean something that isn't understood here.
+// Gives each word a rank of 0. Returns none for a symbol such as < or +, which would mean something
+// that isn't understood here.
 fn split_parts(key: Str) -> List<Part>? {
   var parts = List<Part>(), rest = key
   while not rest.is_empty() {
@@ -60,6 +62,43 @@ fn number_part(digits: Str) -> Part {
 // This makes 8.0 the same release as 8.
 fn drop_trailing_zeros(edit parts: List<Part>) {
   while parts.size > 1 and parts[parts.size - 1] == zero { parts.truncate(parts.size - 1) }
+}
+
+// The ranks of what can follow a number, oldest first: 2008 RC1, 2008, 2008 SP2 and 2008 R2. Words
+// of one rank are in alphabetical order.
+const preview_rank = -3
+const end_rank = -2
+const word_rank = -1
+const reissue_rank = 0
+
+// Returns none for a word that says nothing of a release's age.
+table rank_word(word: Str, is_before_number: Bool) -> Part? {
+  "alpha" or "beta" or "preview" or "rc" | _     => (preview_rank, word)
+  "rtm" or "ga"                          | false => none
+  "u"                                    | true  => (word_rank, "update")
+  "r" or "release"                       | true  => (reissue_rank, "r")
+  _                                      | _     => (word_rank, word)
+}
+
+// Ranks the words after the first part, and marks the end, since a preview comes before that.
+fn by_age(spelled: [Part]) -> List<Part> {
+  if spelled.is_empty() { return [] }
+  var parts = copy spelled[..1]
+  for at in 1..spelled.size {
+    (digits, word) = spelled[at]
+    if digits > 0 {
+      parts.push(spelled[at])
+    } else if rank_word(word, is_number_at(spelled, at + 1)) is some(part) {
+      parts.push(part)
+    }
+  }
+
+  parts.push((end_rank, ""))
+  parts
+}
+
+fn is_number_at(parts: [Part], at: Int) -> Bool {
+  parts.get(at) is some((digits, _)) and digits > 0
 }
 
 // Nothing says whether XP is older than 10, so only releases that start with a number have an
@@ -104,16 +143,17 @@ fn has_second_number(key: Str) -> Bool {
 // by _ are taken as they stand, so every release has a spelling that's clear.
 pub fn Release.is_clear(self) -> Bool {
   if @spelling.has('_') and not @spelling.has(' ') { return true }
-  for at, (digits, word) in @parts {
+  key = unicode.name_key(@spelling)
+  spelled = split_parts(key) else panic("a release's spelling has been read before")
+  for at, (digits, word) in spelled {
     if digits > 0 { continue }
-    is_before_number = @parts.get(at + 1) is some((next, _)) and next > 0
-    is_known = if at == 0 and not is_before_number { is_name(word) } else { is_tag(word) }
+    is_known = if at == 0 and not is_number_at(spelled, 1) { is_name(word) } else { is_tag(word) }
 
     // A word that's repeated, as in CS5-CS6, starts another release.
-    if not is_known or @parts[..at].has(@parts[at]) { return false }
+    if not is_known or spelled[..at].has(spelled[at]) { return false }
   }
 
-  not has_second_number(unicode.name_key(@spelling))
+  not has_second_number(key)
 }
 
 // One item of a term. A range includes its ends, and a missing end is open.
@@ -128,7 +168,8 @@ fn read_span(text: Str) -> Span? {
 
   end = try Release.read(try rest)
   match (start.is_numbered(), end.is_numbered()) {
-    (true, true) if start.parts <= end.parts => :range(start, end)
+    // If it's backward within one leading number, it's read, but isn't clear.
+    (true, true) if start.parts[0] <= end.parts[0] => :range(start, end)
     (true, false) if end.spelling.is_empty() => :range(start, none)
     (false, true) if start.spelling.is_empty() => :range(none, end)
     else => none
@@ -187,7 +228,7 @@ pub ReleaseTerm is Shown, FromText {
   }
 }
 
-// The first part that differs decides, and a release comes before those that add to it.
+// The first part that differs decides.
 spec fn is_older(a: [Part], b: [Part]) -> Bool {
   any at in 0..b.size {
     at <= a.size and a[..at] == b[..at] and (at == a.size or a[at] < b[at])
@@ -233,6 +274,7 @@ pub fn ReleaseTerm.is_clear(self) -> Bool {
   :only(spans) = self else return true
   spans.all(span => match span {
     :exactly(release) => release.is_clear()
+    :range(some(oldest), some(newest)) if oldest.parts > newest.parts => false
     :range(oldest, newest) => (oldest?.is_clear() else true) and (newest?.is_clear() else true)
   })
 }
