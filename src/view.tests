@@ -75,6 +75,14 @@ test "pins that cost coverage or can't hold are pointed out" {
   expect Screen(audit).shows("Installed 1,506 Covered 1,501 Short 5")
 }
 
+test "three warnings at once don't hide what the pins cost" {
+  audit = audit_of(sample().purchases + [bought(0, "Std or Ent")], sample().installations, [
+    pin(1, 1, 3),
+    pin(3, 2, 1),
+  ])
+  expect Screen(audit).shows("1 purchase unclear, 1 pin suspended, pins cost 3")
+}
+
 test "a file with a term that would be misread opens, and points it out until it's mended" {
   (column, good, misread) =
     each((3, "Std, Ent", "Std，Ent"), (4, "..2019", "2019 and older"), (5, "본사", "＊"))
