@@ -83,6 +83,22 @@ test "three warnings at once don't hide what the pins cost" {
   expect Screen(audit).shows("1 purchase unclear, 1 pin suspended, pins cost 3")
 }
 
+type Columns = Int where 45 <= it <= 120
+type Licenses = Int where 1 <= it <= 1_000_000_000
+
+test "no total, warning or sheet's name is cut off" (columns: Columns, count: Licenses) {
+  audit = audit_of(
+    [bought(count), bought(count, "Std"), bought(0, "Std or Ent")],
+    [installed(count), installed(count, "Ent")],
+    [pin(1, 1, count), pin(3, 2, 1)],
+  )
+  screen = Screen(audit, (columns, 24))
+  (one, both) = (count.with_commas(), (2 * count).with_commas())
+  expect screen.shows("Audit date 2027-01-07 Installed {both} Covered {one} Short {one}")
+  expect screen.shows("1 purchase unclear, 1 pin suspended, pins cost {one}")
+  expect screen.shows("1 Installations 2 Purchases 3 Allocation")
+}
+
 test "a file with a term that would be misread opens, and points it out until it's mended" {
   (column, good, misread) =
     each((3, "Std, Ent", "Std，Ent"), (4, "..2019", "2019 and older"), (5, "본사", "＊"))
