@@ -21,6 +21,7 @@ pub fn show(edit app: App, export: fn(edit App)) {
   })
 
   totals(app.coverage.value)
+  warning_line(app.coverage.value)
   if app.save_failure is some(reason) {
     ui.text("NOT SAVED: {reason}", style: Style { color: :red, bold: true })
   }
@@ -151,13 +152,13 @@ fn status_line(app: App) {
 
 fn totals(coverage: Coverage) {
   shortfall = coverage.allocation.shortfall
-  ui.row(gap: 3, () => {
-    ui.label("Audit date {coverage.audit.date}", style: Style { bold: true })
-    ui.label("Installed {coverage.installed().with_commas()}")
-    ui.label("Covered {coverage.allocation.tally.total.with_commas()}")
-    color: tui.Color = if shortfall > 0 { :red } else { :green }
-    ui.label("Short {shortfall.with_commas()}", style: Style { color, bold: true })
-  })
+  (installed, covered) = (coverage.installed(), coverage.allocation.tally.total)
+  color: tui.Color = if shortfall > 0 { :red } else { :green }
+  ui.styled_text([
+    tui.Run { text: "Audit date {coverage.audit.date}", style: Style { bold: true } },
+    tui.Run { text: "   Installed {installed.with_commas()}   Covered {covered.with_commas()}   " },
+    tui.Run { text: "Short {shortfall.with_commas()}", style: Style { color, bold: true } },
+  ])
 }
 
 fn sheet_tabs(edit app: App) {
@@ -169,13 +170,10 @@ fn sheet_tabs(edit app: App) {
         if ui.is_clicked() or ui.is_pressed(:char(key)) { app.open_sheet(sheet) }
       })
     }
-
-    ui.spacer()
-    ui.label(warning(app.coverage.value), style: tone_style(:warning))
   })
 }
 
-fn warning(coverage: Coverage) -> Text {
+fn warning_line(coverage: Coverage) {
   var warnings = List<Text>()
   if coverage.unclear_count > 0 {
     warnings.push("{coverage.unclear_count.with_noun("purchase", "purchases")} unclear")
@@ -189,7 +187,7 @@ fn warning(coverage: Coverage) -> Text {
     warnings.push("pins cost {coverage.cost_of_pins.with_commas()}")
   }
 
-  warnings.join(", ")
+  if not warnings.is_empty() { ui.text(warnings.join(", "), style: tone_style(:warning)) }
 }
 
 // Shows the cursor's cell in full, since the grid may have cut it.
