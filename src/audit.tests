@@ -98,6 +98,8 @@ test "a file that breaks the rules is refused" {
     (`"id": 2`, `"id": 1`),
     (`"count": 5`, `"count": -5`),
     (`..2019`, `<2019`),
+    (`..2019`, `2019-`),
+    (`..2019`, `.2019`),
     (`"expires"`, `"expiry"`),
     (`"purchase": 1`, `"purchase": 3`),
     (`06-30`, `06-31`),

@@ -112,6 +112,18 @@ test "a file with a term that would be misread opens, and points it out until it
   expect screen.shows("Short 0") and not screen.shows("unclear")
 }
 
+test "a file's installation that would be misread is pointed out until it's mended" {
+  audit =
+    audit_of([bought(9, releases: "..2017")], [installed(1), installed(5, release: "2016-2019")])
+  var screen = Screen(audit)
+  expect screen.shows("Covered 5") and screen.shows("1 installation unclear (see I2)")
+  expect evidence.to_csv(screen.app.coverage.value).lines().has("Unclear rows,I2")
+  screen.press(down)
+  expect screen.shows("but is read as one. Type it again.")
+  screen.press("{right}{right}\r2019\r")
+  expect screen.shows("Covered 0") and not screen.shows("unclear")
+}
+
 test "typing replaces a cell, and the allocation follows" {
   var screen = Screen(sample())
   screen.press("2{right.repeat(7)}\r")
