@@ -1,4 +1,6 @@
+import json
 import ./coverage { Coverage }
+import ./evidence
 import ./samples { audit_of, bought, day, installed }
 import ./sheets { Sheet }
 
@@ -184,4 +186,46 @@ test "whatever a cell takes can be saved and read back" (column: PurchaseColumn,
   set_purchase(edit row, column, typed) catch _ { return }
   edited = audit_of([row], [])
   expect audit.Audit.from_saved(edited.to_saved()) == edited
+}
+
+const release_pieces: List<Text> = [
+  "", "7", "19", "XP", "ＡＮＹ", "x", ".", "..", "-", " ", ",", "~",
+]
+
+// Tries the text in a cell, and in the same field of a file.
+fn expect_file_to_agree(field: Str, typed: Str) {
+  var purchase = bought(1, "Old", "Old", "Old"), row = installed(1, "Old", "Old", "Old")
+  saved = audit_of([purchase], [row])
+    .to_saved()
+    .replace("\"{field}\": \"Old\"", "\"{field}\": {json.encode(typed)}")
+
+  is_refused = {
+    if PurchaseColumn.from_name(field) is some(column) {
+      set_purchase(edit purchase, column, typed)
+    }
+
+    if InstallationColumn.from_name(field) is some(column) {
+      set_installation(edit row, column, typed)
+    }
+
+    false
+  } catch _ {
+    true
+  }
+
+  opened = audit.Audit.from_saved(saved) catch _ { return }
+  if is_refused {
+    expect evidence.to_csv(Coverage(opened)).contains("Unclear rows")
+  }
+}
+
+test "any text that a cell refuses is refused in a file too, or is pointed out" (typed: Text) {
+  field = each("editions", "releases", "subsidiaries", "edition", "release", "subsidiary")
+  expect_file_to_agree(field, typed)
+}
+
+test "a release that a cell refuses is refused in a file too, or is pointed out" {
+  pieces = release_pieces
+  typed = [each(0..pieces.size), each(0..pieces.size), each(0..pieces.size)].map(at => pieces[at])
+  expect_file_to_agree(each("releases", "release"), typed.join(""))
 }
