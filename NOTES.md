@@ -43,6 +43,9 @@
 - A file still opens if a purchase has a term in words, or with a full-width comma or star, or a
   range that's backward within one number, such as `8.10..8.9`. The term is read as it stands, and the
   purchase is pointed out until it's typed again. Between its dates, its status is "unclear terms".
+- The same goes for an installation in a file whose edition, release or subsidiary a cell would
+  refuse. It's still counted and covered as it was read. The evidence's summary lists any unclear
+  rows. A file with a term such as `2019-` or `.2019` doesn't open.
 - A count is from 0 to 1,000,000,000.
 - A new or copied row has a count of 0. A new purchase starts with `*` for each term.
 - A new row's id is the next after the highest, or the lowest free one if that's 4294967295.

@@ -67,6 +67,11 @@ pub fn Installation.blank() -> Installation {
   }
 }
 
+// As for a purchase's terms, a file may have a value that looks like several.
+pub fn Installation.is_clear(self) -> Bool {
+  @edition.is_clear() and @release.is_clear() and @subsidiary.is_clear()
+}
+
 // So many of a purchase's licenses, each covering one of a row's installations.
 pub data Assignment { purchase: PurchaseId, installation: InstallationId, count: Count }
 

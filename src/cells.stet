@@ -62,20 +62,9 @@ fn narrowed(typed: Str) -> Text {
 
 const joining_advice = "If that's one release, join its words with _."
 
-// Reading a release drops the marks at its ends, but 2019- or .2019 was meant as a range.
-fn has_open_end(typed: Str) -> Bool {
-  typed.split(',').map(item => unicode.trim(item)).any(item => {
-    item.starts_with("-")
-      or item.ends_with("-")
-      or (item.starts_with(".") and not item.starts_with(".."))
-  })
-}
-
 fn read_releases(typed: Str) -> ReleaseTerm {
-  text = narrowed(typed)
   advice = "Write 2019, or ..2019 for that and older, or 2016..2019, or * for any."
-  term = ReleaseTerm.read(text) else refuse(advice)
-  if has_open_end(text) { refuse(advice) }
+  term = ReleaseTerm.read(narrowed(typed)) else refuse(advice)
   if not term.is_clear() { refuse("{advice} {joining_advice}") }
   term
 }

@@ -16,8 +16,9 @@ pub type Coverage {
   pub readonly links: List<Link>,
   // How many more installations could be covered if there were no pins.
   pub readonly cost_of_pins: Int,
-  // How many purchases have a term that may have been misread.
-  pub readonly unclear_count: Size,
+  // The rows that may have been misread.
+  pub readonly unclear_purchases: List<PurchaseId>,
+  pub readonly unclear_installations: List<InstallationId>,
   group_positions: Map<InstallationId, Size>,
 }
   // The allocation is this audit's.
@@ -89,7 +90,8 @@ pub fn Coverage.new(take audit: Audit) -> Coverage {
     shortages.nothing_outside_helps(audit, allocation.pinned, group, other)
   }
 
-  unclear_count = audit.purchases.count(row => not row.has_clear_terms())
+  unclear_purchases = audit.purchases.filter(row => not row.has_clear_terms()).map(row => row.id)
+  unclear_installations = audit.installations.filter(row => not row.is_clear()).map(row => row.id)
   Coverage {
     audit,
     allocation,
@@ -97,7 +99,8 @@ pub fn Coverage.new(take audit: Audit) -> Coverage {
     suspended,
     links: links.find(audit, allocation.pinned + allocation.assigned, suspended),
     cost_of_pins,
-    unclear_count,
+    unclear_purchases,
+    unclear_installations,
     group_positions,
   }
 }

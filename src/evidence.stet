@@ -30,6 +30,9 @@ fn summary(coverage: Coverage) -> Text {
   out.write_row(["Short", "{coverage.allocation.shortfall}"])
   out.write_row(["Short because of pins", "{coverage.cost_of_pins}"])
   out.write_row(["Suspended pins", "{coverage.suspended.size}"])
+  unclear = coverage.unclear_purchases.map(id => id.label())
+    + coverage.unclear_installations.map(id => id.label())
+  if not unclear.is_empty() { out.write_row(["Unclear rows", unclear.join(" ")]) }
   out.take_text()
 }
 

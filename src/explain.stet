@@ -18,6 +18,13 @@ fn Explanation.add_section(edit self, heading: Str, items: [Line]) {
 
 pub fn installation(coverage: Coverage, row: Installation) -> Explanation {
   var explanation = Explanation { title: installation_name(row), lines: [] }
+  if not row.is_clear() {
+    explanation.lines.push(Line {
+      text: "A value looks like a list or a range, but is read as one. Type it again.",
+      tone: :warning,
+    })
+  }
+
   if coverage.group_of(row.id) is some(position) {
     add_group(edit explanation, coverage, position)
   } else {

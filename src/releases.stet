@@ -117,9 +117,11 @@ fn is_tag(word: Str) -> Bool {
   (word.size == 1 and word != "x") or tags.any(tag => tag == word)
 }
 
-// A name such as XP or 네오. Korean joins its words for a range to the name, as in XP이하.
+// A name such as XP or 네오. Korean joins its words for a range to the name, as in XP이하. A
+// full-width name wouldn't match the one that a cell makes of it.
 fn is_name(word: Str) -> Bool {
   (word.is_ascii() or word.bytes.all(byte => byte >= 0x80))
+    and word == unicode.nfkc(word)
     and not names.means_any(word)
     and word != "latest"
     and word != "최신"
@@ -199,6 +201,15 @@ fn Span.includes(self, release: Release) -> Bool {
   }
 }
 
+// Reading a release drops the marks at its ends, but 2019- or .2019 was meant as a range.
+fn has_open_end(text: Str) -> Bool {
+  text.split(',').map(item => unicode.trim(item)).any(item => {
+    item.starts_with("-")
+      or item.ends_with("-")
+      or (item.starts_with(".") and not item.starts_with(".."))
+  })
+}
+
 // The releases that a purchase permits, written as "*", "2019", "..2019" or "XP, 7..10".
 pub type ReleaseTerm = unrestricted | only(List<Span>)
 
@@ -219,6 +230,8 @@ pub ReleaseTerm is Shown, FromText {
     if text.split('-').list()[1..].any(after => unicode.trim(after).get(0) is some('0'..='9')) {
       return none
     }
+
+    if has_open_end(text) { return none }
 
     // Korean writes a range with a tilde.
     ranges = text.replace("~", "..")

@@ -175,8 +175,14 @@ fn sheet_tabs(edit app: App) {
 
 fn warning_line(coverage: Coverage) {
   var warnings = List<Text>()
-  if coverage.unclear_count > 0 {
-    warnings.push("{coverage.unclear_count.with_noun("purchase", "purchases")} unclear")
+  if not coverage.unclear_purchases.is_empty() {
+    warnings.push("{coverage.unclear_purchases.size.with_noun("purchase", "purchases")} unclear")
+  }
+
+  // An installation has no status to find it by.
+  if coverage.unclear_installations.first() is some(first) {
+    count = coverage.unclear_installations.size.with_noun("installation", "installations")
+    warnings.push("{count} unclear (see {first.label()})")
   }
 
   if not coverage.suspended.is_empty() {
