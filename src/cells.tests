@@ -48,7 +48,9 @@ test "a range, a list or a wildcard in words is refused, wherever it stands" {
 }
 
 test "a range that lacks a dot is refused" {
-  expect read_releases(each("2019-", "2019 - ", "-XP", ".2019", "7, .2019")) fails Refusal { .. }
+  expect read_releases(
+    each("2019-", "2019 - ", "-XP", ".2019", "7, .2019", "2016.", "2016.2019")
+  ) fails Refusal { .. }
 }
 
 test "a range that's backward is refused, but one in a file is only unclear" {
@@ -126,6 +128,9 @@ test "a list or a wildcard that would be taken as one name is refused" {
     "전체",
     "본사 및 모바일",
     "Ent 이하",
+    "Ent이하",
+    "Ent and below",
+    "모든 계열사",
     "Std; Ent",
     "Std、Ent",
     "Std﹐Ent",
