@@ -53,6 +53,14 @@ test "a range that lacks a dot is refused" {
   ) fails Refusal { .. }
 }
 
+type Year = Int where 1990 <= it <= 2040
+
+test "a range of years with any one of its dots left out is refused" (first: Year, last: Year) {
+  range = each("{first}..{last}", "{first}..", "..{last}")
+  slip = range.replace("..", each(".", " .", ". "))
+  expect read_releases(each(slip, "XP, {slip}", "{slip}, XP")) fails Refusal { .. }
+}
+
 test "a range that's backward is refused, but one in a file is only unclear" {
   typed = each("2008 R2..2008 SP2", "10..10 RC1", "8.10..8.9")
   expect read_releases(typed) fails Refusal { .. }
@@ -84,6 +92,8 @@ test "real releases are taken, and a term that names one permits it" {
     "NEO",
     "네오",
     "2014 VP",
+    "2023.1",
+    "15.0.2000.5",
   )
   expect read_releases(typed).permits(read_release(typed))
 }
@@ -146,8 +156,57 @@ test "a list or a wildcard that would be taken as one name is refused" {
   expect set_installation(edit row, each(:edition, :subsidiary), typed) fails Refusal { .. }
 }
 
+// Ways to write more than one name. The _ is a space that Korean may leave out.
+const phrases: List<Text> = [
+  "$1 or $2", "$1_또는_$2", "$1_혹은_$2", "$1_및_$2", "$1..$2", "$1~$2", "$1 ~ $2", "..$1",
+  "$1_이하", "$1_이상", "$1_제외", "$1 and below", "$1 and lower", "$1 and above", "$1 and higher",
+  "$1 and up", "$1 & below", "up to $1", "$1 and older", "$1 and newer", "$1 and earlier",
+  "$1 and later", "$1 (and below)", "$1_(이하)", "all except $1", "excluding $1",
+]
+
+fn expect_no_name(typed: Str) {
+  var purchase = bought(1), row = installed(1)
+  expect set_purchase(edit purchase, each(:editions, :subsidiaries), typed) fails Refusal { .. }
+  expect set_installation(edit row, each(:edition, :subsidiary), typed) fails Refusal { .. }
+}
+
+test "no phrase for several names is taken as one, however it's joined" {
+  (a, b) = each(("Std", "Ent"), ("본사", "모바일"), ("Home and Business", "S/4HANA"))
+  expect_no_name(
+    phrases[each(0..phrases.size)].replace("_", each("", " ")).replace("$1", a).replace("$2", b)
+  )
+}
+
+test "no phrase for every name or release is taken as one" {
+  english = "{each("all", "Any", "every")} {each("edition", "companies", "affiliates", "versions")}"
+  korean = "{each("모든", "전체", "전")}{each("", " ")}{each("에디션", "계열사", "자회사", "법인", "버전")}"
+  typed = each(english, korean)
+  expect read_releases(typed) fails Refusal { .. }
+  expect_no_name(typed)
+}
+
+test "a word for a range isn't taken as a release's name" {
+  typed = "{each("2019, ", "비스타 ")}{each("이하", "이상", "older", "later")}"
+  expect read_releases(each(typed, typed.replace(" 이", "이"))) fails Refusal { .. }
+}
+
 test "real names are taken" {
-  typed = each("Home and Business", "All Apps", "R&D", "S/4HANA", "(주)한빛", "Oracle", "ＳＴＤ")
+  typed = each(
+    "Home and Business",
+    "All Apps",
+    "R&D",
+    "S/4HANA",
+    "(주)한빛",
+    "Oracle",
+    "ＳＴＤ",
+    "Higher Education",
+    "Order to Cash",
+    "Start Up",
+    "LG U+",
+    "이상네트웍스",
+    "한빛 상하이",
+    "전북법인",
+  )
   expect read_names(typed).permits(read_listable_name(typed))
 }
 
