@@ -13,7 +13,7 @@
   purchase names them. Nothing is inferred.
 - **Should a name that no installation has be pointed out?** Only its spelling is judged here. So a
   typing slip, or a list that could be one name, such as `Standard/Enterprise`, `Standard and Web` or
-  `2016.2019`, is taken as one. The shortage's explanation then names the term that rules it out.
+  `7.10` for `7..10`, is taken as one. The shortage's explanation then names the term that rules it out.
 
 ## Rules that must always hold
 
@@ -30,14 +30,15 @@
 - Names match whatever their case, spacing, character width or invisible characters. A blank product
   matches nothing, and only `*` permits a blank edition, release or subsidiary.
 - In a term or a release, a full-width comma, star, letter or digit is typed as the usual one.
-- One edition or subsidiary can't look like a list or a wildcard, in a term or in an installation. So
-  it can't have a comma, `*`, `;`, `、` or a word such as `or`, `및` or `이하`, or be `all` or `전체`.
+- One edition or subsidiary can't look like a list, a range or a wildcard, in a term or in an
+  installation. So it can't have a comma, `*`, `;`, `、`, `..`, `~` or a word such as `or`, `except` or
+  `및`, end in one such as `below` or `이하`, or be a phrase such as `all` or `모든 계열사`.
 - After the same number, a preview (alpha, beta, preview, RC) is older than the release itself, then
   come its service packs, updates and other words, and then R2. Words of one kind are in alphabetical
   order. `Release 2` is `R2`, `8u202` is `8 Update 202`, and `2019 RTM` or `2019 GA` is `2019`.
 - 8, 8.0 and 08 are one release. One that doesn't start with a number, such as XP, is in no range.
 - A release that would be misread is refused, such as `2016-2019`, `<=2019`, `8.x`, `2016 2019`,
-  `2019 and older`, `2019 이하` or `any`. The only words that may stand beside a number are single
+  `2016.2019`, `2019 and older`, `2019 이하` or `any`. The only words that may stand beside a number are single
   letters and the usual tags, such as SP, LTS and Update. Any other release has its words joined by
   `_`, as in `8_Stream`, which is the same release as 8 Stream.
 - A file still opens if a purchase has a term in words, or with a full-width comma or star, or a
@@ -45,7 +46,7 @@
   purchase is pointed out until it's typed again. Between its dates, its status is "unclear terms".
 - The same goes for an installation in a file whose edition, release or subsidiary a cell would
   refuse. It's still counted and covered as it was read. The evidence's summary lists any unclear
-  rows. A file with a term such as `2019-` or `.2019` doesn't open.
+  rows. A file with a term such as `2019-`, `2019.` or `.2019` doesn't open.
 - A count is from 0 to 1,000,000,000.
 - A new or copied row has a count of 0. A new purchase starts with `*` for each term.
 - A new row's id is the next after the highest, or the lowest free one if that's 4294967295.

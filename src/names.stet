@@ -27,24 +27,52 @@ pub fn Name.matches(self, other: Name) -> Bool {
   @key == other.key and not @is_blank()
 }
 
-// What someone might write where a term needs *.
+fn is_one_of(word: Str, words: [Text]) -> Bool { words.any(listed => listed == word) }
+
+// What someone might write where a term needs *, by itself or before one of `kinds`.
 const words_for_any: List<Text> = [
-  "any", "all", "every", "unlimited", "any edition", "all editions", "any subsidiary",
-  "all subsidiaries", "전체", "전부", "모두", "무관", "전사", "제한없음", "제한 없음",
+  "any", "all", "every", "unlimited", "모든", "전", "전체", "전부", "모두", "무관", "전사",
+  "제한없음", "제한 없음",
 ]
 
-pub fn means_any(key: Str) -> Bool { words_for_any.any(word => word == key) }
+const kinds: List<Text> = [
+  "edition", "editions", "subsidiary", "subsidiaries", "company", "companies", "affiliate",
+  "affiliates", "release", "releases", "version", "versions", "에디션", "계열사", "자회사", "법인",
+  "버전",
+]
+
+fn means_any(key: Str) -> Bool {
+  words_for_any.any(word => {
+    key.strip_prefix(word) is some(rest) and (rest.is_empty() or is_one_of(rest.trim(), kinds))
+  })
+}
 
 // "And" isn't here, since it's in names such as Home and Business.
-const words_for_several: List<Text> = ["or", "또는", "혹은", "및", "이하", "이상"]
+const words_for_several: List<Text> = ["or", "except", "excluding"]
 
-// Returns false if this edition or subsidiary may have been meant as a list or a wildcard. It looks
-// at the key, where every width of comma and star is the usual one.
-pub fn Name.is_clear(self) -> Bool {
-  not means_any(@key)
-    and not @key.chars.any(c => c is ',' | '*' | ';' | '、')
-    and not @key.words().any(word => words_for_several.any(listed => listed == word))
+// These only count as the last word, since Higher Education is a name.
+const words_for_range: List<Text> = [
+  "below", "lower", "above", "higher", "older", "newer", "earlier", "later",
+]
+
+// Korean may join any of its words to the names beside them.
+const signs_of_several: List<Text> = [",", "*", ";", "、", "..", "~", "또는", "혹은", "및"]
+const endings_for_range: List<Text> = ["이하", "이상", "제외"]
+
+// Returns true if this may have been meant as a list, a range or a wildcard. It takes a key, where
+// every width of comma and star is the usual one.
+pub fn means_several(key: Str) -> Bool {
+  words = unicode.split_where(key, c => c is ' ' | '(' | ')').filter(word => not word.is_empty())
+  means_any(key)
+    or signs_of_several.any(sign => key.contains(sign))
+    or words.any(word => is_one_of(word, words_for_several))
+    or words.any(word => endings_for_range.any(ending => word.ends_with(ending)))
+    or (words.last() is some(last) and is_one_of(last, words_for_range))
+    or key.starts_with("up to ")
+    or key.ends_with(" and up")
 }
+
+pub fn Name.is_clear(self) -> Bool { not means_several(@key) }
 
 // The editions or the subsidiaries that a purchase permits, written as "*" or "Standard, Web".
 pub type NameTerm = unrestricted | only(List<Name>)

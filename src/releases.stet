@@ -122,7 +122,7 @@ fn is_tag(word: Str) -> Bool {
 fn is_name(word: Str) -> Bool {
   (word.is_ascii() or word.bytes.all(byte => byte >= 0x80))
     and word == unicode.nfkc(word)
-    and not names.means_any(word)
+    and not names.means_several(word)
     and word != "latest"
     and word != "최신"
 }
@@ -141,12 +141,19 @@ fn has_second_number(key: Str) -> Bool {
   false
 }
 
+fn is_year(part: Part) -> Bool {
+  part.0 == 4 and (part.1.starts_with("19") or part.1.starts_with("20"))
+}
+
 // Returns false if this may have been meant as a range, a list or a wildcard. Words that are joined
 // by _ are taken as they stand, so every release has a spelling that's clear.
 pub fn Release.is_clear(self) -> Bool {
   if @spelling.has('_') and not @spelling.has(' ') { return true }
   key = unicode.name_key(@spelling)
   spelled = split_parts(key) else panic("a release's spelling has been read before")
+
+  // 2016.2019 is a range that lacks a dot.
+  if spelled is [first, second, ..] and is_year(first) and is_year(second) { return false }
   for at, (digits, word) in spelled {
     if digits > 0 { continue }
     is_known = if at == 0 and not is_number_at(spelled, 1) { is_name(word) } else { is_tag(word) }
@@ -201,12 +208,13 @@ fn Span.includes(self, release: Release) -> Bool {
   }
 }
 
-// Reading a release drops the marks at its ends, but 2019- or .2019 was meant as a range.
+// Reading a release drops the marks at its ends, but 2019-, 2019. or .2019 was meant as a range.
 fn has_open_end(text: Str) -> Bool {
   text.split(',').map(item => unicode.trim(item)).any(item => {
     item.starts_with("-")
       or item.ends_with("-")
       or (item.starts_with(".") and not item.starts_with(".."))
+      or (item.ends_with(".") and not item.ends_with(".."))
   })
 }
 
