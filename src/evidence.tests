@@ -46,6 +46,10 @@ test "a spreadsheet can't run a name or change a release" {
   expect text.contains("'=1+1") and text.contains("'8.10")
 }
 
+test "a spreadsheet can't turn a name into a date" {
+  expect to_csv(Coverage(audit_of([bought(1, product: "DEC-21")], []))).contains("'DEC-21")
+}
+
 // Returns the rows between two sections' titles, by their headings.
 fn section(rows: [List<Text>], title: Str, next_title: Str) -> List<Map<Text, Text>> {
   start = rows.find_where(row => row[0].starts_with(title)) else panic("there's no {title}")
