@@ -1,4 +1,6 @@
+import ./audit { Purchase }
 import ./model { World }
+import ./names { Name }
 import ./samples { audit_of, bought, installed, pin }
 
 test "the evidence has the totals, the allocation, the groups and what they follow from" {
@@ -48,6 +50,31 @@ test "a spreadsheet can't run a name or change a release" {
 
 test "a spreadsheet can't turn a name into a date" {
   expect to_csv(Coverage(audit_of([bought(1, product: "DEC-21")], []))).contains("'DEC-21")
+}
+
+// Returns each cell of the evidence that has this text, when every name in an audit is that.
+fn cells_with(text: Str) -> List<Text> {
+  purchase = Purchase { ..bought(1, text, "*", text, text), reference: Name(text) }
+  audit = audit_of([purchase], [installed(1, text, "", text, text)])
+  csv.rows(to_csv(Coverage(audit)), ',')
+    .flat_map(row => copy row)
+    .filter(cell => cell.trim_prefix("'") == text)
+}
+
+test "every name that reads as a date or a time is marked, in every column" {
+  name =
+    "January February March April May June July August September October November December".words()
+      .list()[each(0..12)]
+  month = each(name, name[..3], name[..3].upper_ascii())
+  text = each("{month}12", "{month}-21", "{month} 2021", "3-{month}-21")
+  expect cells_with(text) == List.filled(8, "'{text}")
+}
+
+test "so are Korean dates and times of day, and ordinary names aren't" {
+  text = each("2021년 3월", "3월 5일", "10 AM", "Sept 21")
+  expect cells_with(text) == List.filled(8, "'{text}")
+  plain = each("PO-2021-114", "Office 365", "Maya 2024", "May", "3공장")
+  expect cells_with(plain) == List<Text>.filled(8, plain)
 }
 
 // Returns the rows between two sections' titles, by their headings.
