@@ -63,5 +63,5 @@
   overwritten. If the audit is still unsaved at the end, it goes to `unsaved-audit.json` in the
   working folder, or else is printed, and the exit code is 1.
 - An export or a rescued audit whose name is taken gets `-2`, `-3` and so on.
-- In the evidence, text that a spreadsheet would run or convert, such as release 8.10, has a `'`
-  before it.
+- In the evidence, text that a spreadsheet would run or convert, such as release 8.10 or `DEC-21`,
+  has a `'` before it.

@@ -1,8 +1,9 @@
 // The allocation as a CSV file for a spreadsheet. It has the terms and the counts too, so that a
 // reader can check it with nothing else in hand.
 import csv
+import unicode
 import ./coverage { Coverage, group_label }
-import ./sheets { Kind, Sheet }
+import ./sheets { Heading, Kind, Sheet }
 
 // Without this mark, Excel reads Korean text in another encoding.
 const byte_order_mark = "\u{feff}"
@@ -56,15 +57,39 @@ fn groups_section(coverage: Coverage) -> Text {
 
 fn sheet_section(coverage: Coverage, sheet: Sheet) -> Text {
   table = sheet.tabulate(coverage)
-  var out = csv.Writer.for_people(',', table.headings.map(heading => cell_format(heading.kind)))
+  var out = csv.Writer.for_people(',')
   out.write_row([sheet.title])
   out.write_row(table.headings.map(heading => heading.title))
-  for row in table.rows { out.write_row(row.cells) }
+  out.take_text() + table.rows.map(row => sheet_row(table.headings, row.cells)).join("")
+}
+
+// A writer has one format for each column, so each row gets its own.
+fn sheet_row(headings: [Heading], cells: [Text]) -> Text {
+  formats = List.filled_by(cells.size, at => cell_format(headings[at].kind, cells[at]))
+  var out = csv.Writer.for_people(',', formats)
+  out.write_row(cells)
   out.take_text()
 }
 
-// Words are marked where a spreadsheet would change them, as it would release 8.10 to 8.1.
-table cell_format(kind: Kind) -> csv.ColumnFormat {
-  :words                     => :words
-  :label or :number or :date => :general
+// Words are marked where a spreadsheet would change them, as it would release 8.10 to 8.1. :words
+// misses a date such as DEC-21, and :codes marks any cell that has a digit.
+fn cell_format(kind: Kind, cell: Str) -> csv.ColumnFormat {
+  if kind is not :words { return :general }
+  words = unicode.split_where(cell, c => not unicode.is_letter(c)).filter(word => word.size > 0)
+  if words.size > 0 and words.all(word => is_date_word(word.lower_ascii())) {
+    :codes
+  } else {
+    :words
+  }
+}
+
+const months: List<Text> = [
+  "january", "february", "march", "april", "may", "june", "july", "august", "september", "october",
+  "november", "december",
+]
+
+const units: List<Text> = ["am", "pm", "년", "월", "일", "시", "분"]
+
+fn is_date_word(word: Text) -> Bool {
+  units.has(word) or (word.size >= 3 and months.any(month => month.starts_with(word)))
 }
