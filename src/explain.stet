@@ -118,7 +118,7 @@ pub fn purchase(coverage: Coverage, row: Purchase) -> Explanation {
 
   if not row.has_clear_terms() {
     explanation.lines.push(Line {
-      text: "A term looks like a list or a range, but is read as one name. Type it again.",
+      text: "A term is a backward range, or looks like several but is read as one name. Type it again.",
       tone: :warning,
     })
   }
