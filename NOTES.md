@@ -9,11 +9,20 @@
 - **Does a license still count on the day that it expires?** Here it does.
 - **How are releases ordered?** By their numbers, so 8.9 < 8.10 and 2012 < 2012 R2 < 2016. "Up to
   8" therefore leaves out 8.4. Where a vendor's numbers aren't in order of age, list the releases.
+- **Does a license for a release cover its service packs and other tags?** Here it doesn't, since
+  they count as newer: neither `2016` nor `..2016` permits 2016 SP2, nor `..22.04` 22.04 LTS, nor
+  `..19c` 19.3. That can show a shortage that a vendor wouldn't claim. The other choice is to let a
+  release stand for all that add to it, apart from R2.
+- **Is 5.01 the same release as 5.1?** Here it is, since leading zeros don't count. For a vendor
+  that has both, a license for one would cover the other.
 - **Does a higher edition cover a lower one, or a parent company its subsidiaries?** Only if the
   purchase names them. Nothing is inferred.
+- **Is `한빛 모바일` the same name as `한빛모바일`?** Here it isn't, though Korean is written both ways, so
+  the slip shows as a shortage. The other choice is to ignore every space.
 - **Should a name that no installation has be pointed out?** Only its spelling is judged here. So a
-  typing slip, or a list that could be one name, such as `Standard/Enterprise`, `Standard and Web` or
-  `7.10` for `7..10`, is taken as one. The shortage's explanation then names the term that rules it out.
+  typing slip, a phrase that isn't known, or a list that could be one name, such as
+  `Standard/Enterprise`, `본사·모바일`, `Standard+` or `7.10` for `7..10`, is taken as one. The purchase
+  then covers too little, and the shortage's explanation says which term rules it out.
 
 ## Rules that must always hold
 
@@ -27,8 +36,8 @@
 
 ## Other rules
 
-- Names match whatever their case, spacing, character width or invisible characters. A blank product
-  matches nothing, and only `*` permits a blank edition, release or subsidiary.
+- Names match whatever their case, character width, invisible characters or extra spaces. A blank
+  product matches nothing, and only `*` permits a blank edition, release or subsidiary.
 - In a term or a release, a full-width comma, star, letter or digit is typed as the usual one.
 - One edition or subsidiary can't look like a list, a range or a wildcard, in a term or in an
   installation. So it can't have a comma, `*`, `;`, `、`, `..`, `~` or a word such as `or`, `except` or
@@ -38,9 +47,9 @@
   order. `Release 2` is `R2`, `8u202` is `8 Update 202`, and `2019 RTM` or `2019 GA` is `2019`.
 - 8, 8.0 and 08 are one release. One that doesn't start with a number, such as XP, is in no range.
 - A release that would be misread is refused, such as `2016-2019`, `<=2019`, `8.x`, `2016 2019`,
-  `2016.2019`, `2019 and older`, `2019 이하` or `any`. The only words that may stand beside a number are single
-  letters and the usual tags, such as SP, LTS and Update. Any other release has its words joined by
-  `_`, as in `8_Stream`, which is the same release as 8 Stream.
+  `2016.2019`, `2019 and older`, `2019 이하` or `any`. The only words that may stand beside a number
+  are single letters and the usual tags, such as SP, LTS and Update. Any other release has its words
+  joined by `_`, as in `8_Stream`, which is the same release as 8 Stream.
 - A file still opens if a purchase has a term in words, or with a full-width comma or star, or a
   range that's backward within one number, such as `8.10..8.9`. The term is read as it stands, and the
   purchase is pointed out until it's typed again. Between its dates, its status is "unclear terms".
@@ -61,7 +70,7 @@
 - A new audit has today's local date, and its file is made at the first change.
 - A save that fails is shown, and tried every 5 seconds. A file that something else has changed isn't
   overwritten. If the audit is still unsaved at the end, it goes to `unsaved-audit.json` in the
-  working folder, or else is printed, and the exit code is 1.
+  working folder, or else is printed, and the exit code is 1, unless a signal ended the program.
 - An export or a rescued audit whose name is taken gets `-2`, `-3` and so on.
 - In the evidence, text that a spreadsheet would run or convert, such as release 8.10 or `DEC-21`,
   has a `'` before it.

@@ -55,8 +55,12 @@ Cells take Hangul, but switch the input method to English for the letter keys.
 | Releases | `2019` for just that, `..2019` for that and older, `2016..2019`, `2016~2019`, `XP, 7..10`, `*` |
 | Starts, Expires | `2027-06-30`, `2027.6.30`, `20270630`, or blank for no limit |
 
-A term in words, such as `2019 and older`, `2019 이하` or `Standard or Web`, is refused. If a release
+The usual terms in words, such as `2019 and older`, `2019 이하` or `Standard or Web`, are refused. Any
+other text is taken as one name, so check the terms that the explanation spells out. If a release
 really has other words in its name, join them with `_`, as in `8_Stream`.
+
+Releases go by age: 2008 RC1, 2008, 2008 SP2, 2008 R2, 2012. So `..2008` leaves out 2008 SP2, and
+`..2008 R2` includes it.
 
 ## How sure it is
 
@@ -67,7 +71,7 @@ shown. It's proved of any answer that passes that:
 - Each license covers at most one installation, and no installation is covered twice.
 - A license only covers an installation of its product whose edition, release and subsidiary it
   lists, and only between its dates. This starts from the terms as they were read. Turning what you
-  type into a name, a release or a range is only tested.
+  type into a name, a release or a range is only tested, and so is the order of releases.
 - Apart from the pins, no rearrangement could cover more, and the total shortfall is the number
   installed less the number covered.
 - The same rows in another order have the same total shortfall.
@@ -87,7 +91,8 @@ shown. It's proved of any answer that passes that:
 - The functions that move and sort rows change nothing but their order, and a new row gets an id
   that no other has.
 - Undo brings back the audit as it was before the last change, redo reverses that, and a new change
-  clears what could be redone. The limit of 200 is only tested.
+  clears what could be redone. Going back more than one change, and the limit of 200, are only
+  tested.
 - Every edit, undo and redo marks the audit as changed. That the screen then saves it at once is only
   tested.
 - When the screen closes, the audit is either the one that was opened or last saved, or else it's
@@ -103,5 +108,5 @@ plain list. Reading cells, the sheets' other columns, the screen, the file's for
 tests, which include a power cut, a failing disk and two auditors on one file.
 
 Every edit recalculates the whole audit. That takes about half a second for 5,000 purchases and
-5,000 installation rows over 200 products, a second for 2,000 of each that all compete for one
-product, and six seconds for 20,000 of each.
+5,000 installation rows over 200 products, and six seconds for 20,000 of each. Rows that all compete
+for one product cost more: a second for 2,000 of each, and several seconds and 650 MB for 5,000.
