@@ -34,6 +34,22 @@ test "an update isn't made older by how it's spelled" {
   expect not permits("..8 Update 202", "8u391") and not permits("..11g Release 1", "11g R2")
 }
 
+test "a release that a term names also permits its updates" {
+  expect permits(each("2016", "..2016", "2012..2016"), "2016 SP2")
+  expect permits(each("2016", "2016 SP2"), "2016 SP2 CU17")
+  expect permits("..2008 R2", "2008 R2 SP1") and permits("..22.04", "22.04 LTS")
+  expect permits("10", "10 22H2") and permits("8", "8u391")
+  expect permits("7", "7.0 U3c") and permits("XP", "XP SP3")
+}
+
+test "a term that names an update stops there, and other releases aren't updates" {
+  expect not permits("2016 SP2", each("2016", "2016 SP3"))
+  expect not permits("2016 SP2..2019", "2016 SP1") and not permits("2016", "2016 RC1")
+  expect not permits("..2008", each("2008 R2", "2008 R2 SP1"))
+  expect not permits("..8 Update 202", "8u391")
+  expect not permits("..8", "8.4") and not permits("10", "10 21H2 LTSC")
+}
+
 test "a letter on its own is in alphabetical order, even r or u" {
   in_order = ["1.1.1", "1.1.1q", "1.1.1r", "1.1.1s", "1.1.1u", "1.1.1v", "1.1.2"]
   for i, bound in in_order {

@@ -70,3 +70,8 @@ pub fn with_saved_pins(unpinned: Audit, pins: [Assignment]) -> Audit {
 
   Audit.from_saved(unpinned.to_saved().replace(`"pins": []`, "\"pins\": [{saved.join(", ")}]"))
 }
+
+const telecom_file: [u8] = embed "../examples/telecom.json"
+
+// README.md's example, which is 18 short.
+pub fn telecom() -> Audit { Audit.from_saved(telecom_file) }

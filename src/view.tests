@@ -3,10 +3,11 @@ import csv
 import ./audit { Assignment, Audit }
 import ./evidence
 import ./model { World }
-import ./samples { audit_of, bought, installed, pin, with_saved_pins }
+import ./samples { audit_of, bought, installed, pin, telecom, with_saved_pins }
 
 const up = "\x1b[A"
 const down = "\x1b[B"
+const left = "\x1b[D"
 const right = "\x1b[C"
 
 type Screen { app: App, session: ui.Session, text: Text = "", highlighted: Text = "" }
@@ -301,6 +302,26 @@ test "a file's pins can be removed, even if they're repeated or for no licenses"
   expect screen.app.coverage.audit == sample()
   screen.press("d")
   expect screen.shows("no pin to remove")
+}
+
+// Goes to a cell such as "P1 Editions", and types over it.
+fn Screen.set(edit self, cell: Str, typed: Str) {
+  (id, title) = cell.cut(' ')
+  @press(if id.starts_with("I") { "1" } else { "2" })
+  table = @app.table
+  row = table.rows.find_where(one => one.cells[0] == id) else panic("there's no {id}")
+  column = table.headings.find_where(one => title == one.title) else panic("there's no {cell}")
+  @press(up.repeat(table.rows.size) + left.repeat(table.headings.size))
+  @press("{down.repeat(row)}{right.repeat(column)}\r{typed}\r")
+}
+
+test "a patched installation keeps its license and its pin" {
+  var audit = telecom()
+  audit.set_pin(pin(1, 3, 24))
+  var screen = Screen(audit)
+  screen.set("I3 Release", "2019 CU18")
+  expect screen.shows("I3 Release: 2019 CU18") and screen.shows("Short 18")
+  expect screen.app.coverage.allocation.pinned == [pin(1, 3, 24)]
 }
 
 test "? lists the keys" {
