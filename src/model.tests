@@ -40,8 +40,15 @@ pub type Versions =
   | between(Version, Version)
   | xp
 
+// Each is permitted wherever its version is.
+pub table Update | found: Str {
+  pack           | " SP2"
+  rollup         | " sp1 CU17"
+  support        | " LTS"
+}
+
 // An installation's field may be blank, or have a release that has no number.
-pub type Found = version(Version) | xp | unknown
+pub type Found = version(Version, Update?) | xp(Update?) | unknown
 
 type Editions = List<Edition> where it.size <= 2
 type Companies = List<Company> where it.size <= 2
@@ -136,8 +143,8 @@ pub fn Bought.to_row(self) -> Purchase {
 
 pub fn Installed.to_row(self) -> Installation {
   release = match @release {
-    :version(version) => version.found
-    :xp => "xp"
+    :version(version, update) => "{version.found}{update?.found else ""}"
+    :xp(update) => "xp{update?.found else ""}"
     :unknown => ""
   }
 
@@ -162,7 +169,7 @@ pub fn World.to_audit(self) -> Audit {
 }
 
 fn Versions.has(self, found: Found) -> Bool {
-  :version(version) = found else return found is :xp and self is :xp
+  :version(version, _) = found else return found is :xp(_) and self is :xp
   age = Int(version)
   match self {
     :just(named) => age == Int(named)

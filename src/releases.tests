@@ -3,7 +3,7 @@ fn permits(term: Str, release: Str) -> Bool {
   permitted.permits(Release.read(release) else panic("{release} isn't a release"))
 }
 
-test "one release permits only itself, however it's spelled" {
+test "one release permits itself and no other, however it's spelled" {
   expect permits("8", each("8", "8.0", "08", " 8.0.0 "))
   expect not permits("8", each("7", "8.1", "80", "8i", ""))
   expect permits("2012 R2", "2012r2") and permits("8 SP1", "8.0 sp1")
@@ -117,9 +117,73 @@ test "releases are ordered by age, whatever their words" (a: Dated, b: Dated, fi
   // Each is also tried with more in common, so that the later words decide.
   other = each(b, Dated { ..b, year: a.year }, Dated { ..b, year: a.year, issue: a.issue })
   (found, bound) = (a.written(fixes), other.written(fixes))
-  expect permits("..{bound}", found) == (a.age() <= other.age())
+  is_update = a.stage is :serviced and Dated { ..a, stage: :shipped }.age() == other.age()
+  expect permits("..{bound}", found) == (a.age() <= other.age() or is_update)
   expect permits("{bound}..", found) == (a.age() >= other.age())
-  expect permits(bound, found) == (a.age() == other.age())
+  expect permits(bound, found) == (a.age() == other.age() or is_update)
+}
+
+// What can follow a release. A # is a number, and a space is any separator.
+table Suffix | spellings: Str                            | is_update: Bool {
+  fix        | " SP#, cu #, Update #, U#, u #"           | true
+  build      | " Patch #, FP#, SR #, Build #"            | true
+  shipped    | " RTM CU#, SP# GA"                        | true
+  support    | " LTS, lts"                               | true
+  half_year  | " 22H2, 19h1, 09H2"                       | true
+  reissue    | " R2, Release 3"                          | false
+  variant    | " LTSC, LTSB, ESR, SE, N, x64, b13, SPX#" | false
+  number     | "_4,_1909,_22H3,_2H2,_122H2,_14-h2"       | false
+  preview    | " RC#, beta #"                            | false
+}
+
+data Added { suffix: Suffix, spelling: u8, number: u8, separator: u8 }
+
+type Additions = List<Added> where it.size <= 4
+
+fn pick(choices: Str, choice: u8) -> Text {
+  items = choices.split(',').list()
+  items[choice % items.size]
+}
+
+fn with_additions(release: Str, additions: [Added]) -> Text {
+  suffixes = additions.map(added => {
+    pick(added.suffix.spellings, added.spelling)
+      .replace("#", pick("2,391,1.1,3c,0,1.0,19045.3803", added.number))
+      .replace(" ", pick(" ,_", added.separator))
+  })
+
+  "{release}{suffixes.join("")}"
+}
+
+test "a named release permits itself with updates added, and with nothing else" (
+  additions: Additions,
+) {
+  base = each("2016", "8.0", "22.04", "19c", "2008 R2", "XP", "CS6")
+  cut = each(0..=additions.size)
+  (named, found) = (with_additions(base, additions[..cut]), with_additions(base, additions))
+  added = additions[cut..].map(one => one.suffix)
+  is_updated = added.all(suffix => suffix.is_update)
+  expect permits(named, found) == is_updated
+  expect permits(found, named) == added.is_empty()
+  expect not permits("2017, ..7, Vista", found)
+  if base[0].is_digit() {
+    is_preview = added is [:preview, ..]
+    expect permits(each("..{named}", "1..{named}"), found) == (is_updated or is_preview)
+    expect permits("{named}..", found) == not is_preview
+  }
+}
+
+test "an update needs its number, and a further number isn't one" {
+  expect not permits(
+    each("8", "..8"),
+    each("8 SP", "8u", "8 Update", "8 SP2 CU", "8 SP2x", "8.4 SP1"),
+  )
+  expect not permits(each("8 U3", "..8 U3"), each("8 U3.1", "8 U3c", "8 U31"))
+  expect not permits("10.22", "10 22H2") and not permits("10.1", "10.1.14-h2")
+}
+
+test "an update has to be as new as a range's oldest end" {
+  expect permits("8 SP2..8", "8 SP3") and not permits("8 SP2..8", each("8", "8 SP1"))
 }
 
 test "an installation has one release, not a range or a list" {
