@@ -9,10 +9,6 @@
 - **Does a license still count on the day that it expires?** Here it does.
 - **How are releases ordered?** By their numbers, so 8.9 < 8.10 and 2012 < 2012 R2 < 2016. "Up to
   8" therefore leaves out 8.4. Where a vendor's numbers aren't in order of age, list the releases.
-- **Does a license for a release cover its service packs and other tags?** Here it doesn't, since
-  they count as newer: neither `2016` nor `..2016` permits 2016 SP2, nor `..22.04` 22.04 LTS, nor
-  `..19c` 19.3. That can show a shortage that a vendor wouldn't claim. The other choice is to let a
-  release stand for all that add to it, apart from R2.
 - **Is 5.01 the same release as 5.1?** Here it is, since leading zeros don't count. For a vendor
   that has both, a license for one would cover the other.
 - **Does a higher edition cover a lower one, or a parent company its subsidiaries?** Only if the
@@ -45,6 +41,9 @@
 - After the same number, a preview (alpha, beta, preview, RC) is older than the release itself, then
   come its service packs, updates and other words, and then R2. Words of one kind are in alphabetical
   order. `Release 2` is `R2`, `8u202` is `8 Update 202`, and `2019 RTM` or `2019 GA` is `2019`.
+- An update's number is one word: digits, with any dots between them, and at most one letter after
+  them, which isn't x. A half-year tag is two digits and then H1 or H2, also as one word. So 15 SP0
+  is an update of 15, but 15 SP and 15 SP1 N aren't, and 10.1.14-h2 isn't one of 10.1.
 - 8, 8.0 and 08 are one release. One that doesn't start with a number, such as XP, is in no range.
 - A release that would be misread is refused, such as `2016-2019`, `<=2019`, `8.x`, `2016 2019`,
   `2016.2019`, `2019 and older`, `2019 이하` or `any`. The only words that may stand beside a number

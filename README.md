@@ -52,15 +52,26 @@ Cells take Hangul, but switch the input method to English for the letter keys.
 | Column | Examples |
 |-|-|
 | Editions, Subsidiaries | `Standard, Enterprise`, `본사, 한빛모바일`, or `*` for any |
-| Releases | `2019` for just that, `..2019` for that and older, `2016..2019`, `2016~2019`, `XP, 7..10`, `*` |
+| Releases | `2019` for that and its updates, `..2019` for that and older, `2016..2019`, `2016~2019`, `XP, 7..10`, `*` |
 | Starts, Expires | `2027-06-30`, `2027.6.30`, `20270630`, or blank for no limit |
 
 The usual terms in words, such as `2019 and older`, `2019 이하` or `Standard or Web`, are refused. Any
 other text is taken as one name, so check the terms that the explanation spells out. If a release
 really has other words in its name, join them with `_`, as in `8_Stream`.
 
-Releases go by age: 2008 RC1, 2008, 2008 SP2, 2008 R2, 2012. So `..2008` leaves out 2008 SP2, and
-`..2008 R2` includes it.
+Releases go by age: 2008 RC1, 2008, 2008 SP2, 2008 R2, 2012. A release that a term names, alone or as
+the newest end of a range, also permits its updates. An update is that same release followed by one
+or more of these, and nothing else:
+
+- SP, CU, Update (or `u`), Patch, FP, SR or Build, with its number, such as 2, 1.1 or 3c
+- LTS
+- a half-year tag, such as 22H2
+
+So `..2008` permits 2008 SP2, but not 2008 R2, and `10` doesn't permit 10 21H2 LTSC. A term that names
+an update stops there: `..8 Update 202` leaves out 8u391.
+
+A further number isn't an update. Releases go by their numbers, so 5.01 is 5.1, `..8` leaves out 8.4,
+and `..19c` leaves out 19.3. To permit all of release 8, write `8..8.999`.
 
 ## How sure it is
 
@@ -70,8 +81,9 @@ shown. It's proved of any answer that passes that:
 
 - Each license covers at most one installation, and no installation is covered twice.
 - A license only covers an installation of its product whose edition, release and subsidiary it
-  lists, and only between its dates. This starts from the terms as they were read. Turning what you
-  type into a name, a release or a range is only tested, and so is the order of releases.
+  lists, or an update of that release, and only between its dates. This starts from the terms as they
+  were read. Turning what you type into a name, a release or a range is only tested, and so are the
+  order of releases and which words count as an update.
 - Apart from the pins, no rearrangement could cover more, and the total shortfall is the number
   installed less the number covered.
 - The same rows in another order have the same total shortfall.

@@ -162,7 +162,7 @@ fn purchase_name(row: Purchase) -> Text {
   if row.reference.is_blank() { row.id.label() } else { "{row.id.label()} {row.reference}" }
 }
 
-// Returns a phrase such as "Standard or Web, 2019 and older, any subsidiary".
+// Returns a phrase such as "Standard or Web, 2019 and its updates, any subsidiary".
 fn terms(row: Purchase) -> Text {
   editions = either(row.editions, "any edition")
   subsidiaries = either(row.subsidiaries, "any subsidiary")

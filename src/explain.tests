@@ -36,7 +36,7 @@ test "a shortage shows its rivals, their licenses, and the purchases that can't 
       I1 DB Std 2019 at 본사: needs 2 (besides 2 pinned), short 1
       I2 DB Ent 2016 at 본사: needs 6, short 1
     Licenses that they can use
-      P1: has 5, for Std or Ent, 2019 and older, any subsidiary
+      P1: has 5, for Std or Ent, 2019 and older (and updates of 2019), any subsidiary
       P2: has 1, for Std, any release, any subsidiary
     Assigned to I2
       P1: 5
@@ -67,7 +67,7 @@ test "a purchase shows its terms and where it goes" {
 
 test "a purchase is offered with each of its terms" {
   expect offer(bought(1200, "Std", "2016..2019", "본사, 모바일"))
-    == "P0: has 1,200, for Std, 2016 to 2019, 본사 or 모바일"
+    == "P0: has 1,200, for Std, 2016 to 2019 (and updates of 2019), 본사 or 모바일"
 }
 
 test "a group's purchase has only what isn't pinned, whichever row is selected" {

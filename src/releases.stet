@@ -1,4 +1,4 @@
-// Releases, their order, and the ranges of them that a purchase permits.
+// Releases, their order and their updates, and the ranges of them that a purchase permits.
 import unicode
 import ./names
 
@@ -10,7 +10,12 @@ const zero: Part = (1, "0")
 
 // A release, such as 2019, 8.10, 19c, 2012 R2 or XP. It's blank if it isn't known. Its parts
 // sort by age.
-pub type Release { spelling: Text, parts: List<Part> }
+pub type Release {
+  spelling: Text,
+  parts: List<Part>,
+  // The positions in `parts` that only updates follow, such as those of SP and CU in 2016 SP2 CU17.
+  update_starts: List<Size>,
+}
 
 pub Release is Shown, FromText {
   misfit = "must be one release, such as 2019, 8.10 or 2012 R2"
@@ -23,11 +28,12 @@ pub Release is Shown, FromText {
     // A dot at either end would run into the dots of a range.
     spaced = unicode.words(text).join(" ")
     spelling = unicode.trim_where(spaced, is_separator)
-    Release { spelling, parts: by_age(try split_parts(unicode.name_key(spelling))) }
+    key = unicode.name_key(spelling)
+    Release { spelling, parts: by_age(try split_parts(key)), update_starts: find_updates(key) }
   }
 }
 
-pub fn Release.unknown() -> Release { Release { spelling: "", parts: [] } }
+pub fn Release.unknown() -> Release { Release { spelling: "", parts: [], update_starts: [] } }
 
 fn is_separator(c: Char) -> Bool { c is ' ' | '.' | '-' | '_' }
 
@@ -101,6 +107,57 @@ fn is_number_at(parts: [Part], at: Int) -> Bool {
   parts.get(at) is some((digits, _)) and digits > 0
 }
 
+const update_words: List<Text> = ["build", "cu", "fp", "patch", "sp", "sr", "u", "update"]
+
+// This goes by the spelling, since the parts don't tell SP0 from SP, or 10.1 14H2 from 10.1.14-h2.
+fn find_updates(key: Str) -> List<Size> {
+  var starts = List<Size>(), rest = key
+  while strip_update(rest) is some(before) {
+    rest = unicode.trim_where(before, is_separator)
+    parts = by_age(split_parts(rest) else panic("the whole release has been read before"))
+
+    // The update stands where these parts have the mark of their end.
+    if not parts.is_empty() { starts.push(parts.size - 1) }
+  }
+
+  starts
+}
+
+// Returns what comes before the update at the end, or none if something else is there. RTM and GA
+// are stripped too, since they don't make another release.
+fn strip_update(key: Str) -> Str? {
+  (before, word) = split_last_word(key)
+  if word is "lts" | "rtm" | "ga" { return before }
+  strip_half_year(key) else strip_numbered_update(key)
+}
+
+fn strip_half_year(key: Str) -> Str? {
+  with_year = try (key.strip_suffix("h1") else key.strip_suffix("h2"))
+  (before, year) = unicode.split_suffix_where(with_year, c => c.is_digit())
+  if year.size == 2 { before } else { none }
+}
+
+// The number may have dots, and then a letter, as in SP2, FP 1.1 or U3c.
+fn strip_numbered_update(key: Str) -> Str? {
+  (numbered, letter) = split_last_word(key)
+  if letter.size > 1 or letter == "x" { return none }
+  (named, number) = unicode.split_suffix_where(numbered, c => c.is_digit() or c == '.')
+  if number.is_empty() or number.ends_with(".") { return none }
+  (before, word) = split_last_word(unicode.trim_where(named, is_separator))
+  if update_words.any(listed => listed == word) { before } else { none }
+}
+
+fn split_last_word(key: Str) -> (Str, Str) {
+  unicode.split_suffix_where(key, c => unicode.is_letter(c))
+}
+
+fn Release.updates(self, base: Release) -> Bool {
+  claim result == is_update_of(self, base)
+
+  end = base.parts.size - 1
+  end > 0 and @update_starts.has(end) and @parts.starts_with(base.parts[..end])
+}
+
 // Nothing says whether XP is older than 10, so only releases that start with a number have an
 // order.
 fn Release.is_numbered(self) -> Bool { @parts.first() is some((digits, _)) and digits > 0 }
@@ -165,7 +222,8 @@ pub fn Release.is_clear(self) -> Bool {
   not has_second_number(key)
 }
 
-// One item of a term. A range includes its ends, and a missing end is open.
+// One item of a term. A range includes its ends, and a missing end is open. A single release and a
+// range's newest end include their updates.
 pub type Span = exactly(Release) | range(oldest: Release?, newest: Release?)
 
 fn read_span(text: Str) -> Span? {
@@ -200,11 +258,14 @@ fn Span.includes(self, release: Release) -> Bool {
     newest.parts.size > 0 and release.parts[0] <= newest.parts[0]
   }
 
+  // Nor does one for a single release cover another leading number or name.
+  claim if result and self is :exactly(named) { release.parts.first() == named.parts.first() }
+
   match self {
-    :exactly(named) => named.parts == release.parts
+    :exactly(named) => named.parts == release.parts or release.updates(named)
     :range(oldest, newest) => release.is_numbered()
       and not (oldest is some(bound) and release.parts < bound.parts)
-      and not (newest is some(bound) and release.parts > bound.parts)
+      and not (newest is some(bound) and release.parts > bound.parts and not release.updates(bound))
   }
 }
 
@@ -256,10 +317,19 @@ spec fn is_older(a: [Part], b: [Part]) -> Bool {
   }
 }
 
+// The release has all of the base's parts but the mark of its end, and then only updates.
+spec fn is_update_of(release: Release, base: Release) -> Bool {
+  any start in release.update_starts {
+    0 < start <= release.parts.size
+      and base.parts.size == start + 1
+      and release.parts[..start] == base.parts[..start]
+  }
+}
+
 spec fn is_in_span(release: Release, span: Span) -> Bool {
   parts = release.parts
   match span {
-    :exactly(named) => parts == named.parts
+    :exactly(named) => parts == named.parts or is_update_of(release, named)
     :range(oldest, newest) => parts.size > 0
       and parts[0].0 > 0
       and (if oldest is some(bound) {
@@ -268,7 +338,7 @@ spec fn is_in_span(release: Release, span: Span) -> Bool {
         true
       })
       and (if newest is some(bound) {
-        parts == bound.parts or is_older(parts, bound.parts)
+        parts == bound.parts or is_older(parts, bound.parts) or is_update_of(release, bound)
       } else {
         true
       })
@@ -305,9 +375,9 @@ pub fn ReleaseTerm.in_words(self) -> Text {
   :only(spans) = self else return "any release"
   spans
     .map(span => match span {
-      :exactly(release) => "{release} only"
-      :range(some(oldest), some(newest)) => "{oldest} to {newest}"
-      :range(none, some(newest)) => "{newest} and older"
+      :exactly(release) => "{release} and its updates"
+      :range(some(oldest), some(newest)) => "{oldest} to {newest} (and updates of {newest})"
+      :range(none, some(newest)) => "{newest} and older (and updates of {newest})"
       :range(some(oldest), none) => "{oldest} and newer"
       :range(none, none) => "any numbered release"
     })

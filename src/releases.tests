@@ -50,6 +50,12 @@ test "a term that names an update stops there, and other releases aren't updates
   expect not permits("..8", "8.4") and not permits("10", "10 21H2 LTSC")
 }
 
+test "releases go by their numbers, so it takes a range to permit all of release 8" {
+  expect permits("5.1", "5.01") and not permits("..19c", "19.3")
+  expect permits("8..8.999", each("8", "8u391", "8.4", "8.10.2 SP1"))
+  expect not permits("8..8.999", each("7.9", "9", "9 RC1"))
+}
+
 test "a letter on its own is in alphabetical order, even r or u" {
   in_order = ["1.1.1", "1.1.1q", "1.1.1r", "1.1.1s", "1.1.1u", "1.1.1v", "1.1.2"]
   for i, bound in in_order {
@@ -69,7 +75,8 @@ test "a term that could be misread is refused" {
 
 test "a term is spelled out as it was understood" {
   expect ReleaseTerm.read("XP, ..7, 8..10, 12..")?.in_words()
-    == "XP only or 7 and older or 8 to 10 or 12 and newer"
+    == "XP and its updates or 7 and older (and updates of 7)"
+      + " or 8 to 10 (and updates of 10) or 12 and newer"
 }
 
 test "dotted releases are ordered as their numbers are" (a: (u16, u8), b: (u16, u8)) {
