@@ -324,6 +324,23 @@ test "a patched installation keeps its license and its pin" {
   expect screen.app.coverage.allocation.pinned == [pin(1, 3, 24)]
 }
 
+fn Screen.exported(self) -> Text { evidence.to_csv(@app.coverage.value) }
+
+test "a space in a name makes no shortage, and is shown, saved and exported" {
+  var screen = Screen(telecom())
+  screen.set("I9 Subsidiary", "한빛 모바일")
+  expect screen.shows("I9 Subsidiary: 한빛 모바일") and screen.shows("Short 18")
+  screen.set("I8 Product", "한컴 오피스")
+  expect screen.shows("I8 Product: 한컴 오피스") and screen.shows("Short 18")
+  for text in [screen.app.coverage.audit.to_saved(), screen.exported()] {
+    expect text.contains("한빛 모바일") and text.contains("한컴 오피스")
+  }
+
+  screen.set("P1 Editions", "Standard or Web")
+  expect screen.shows("Write names with commas")
+  expect screen.app.coverage.audit.purchases == telecom().purchases
+}
+
 test "? lists the keys" {
   var screen = Screen(sample())
   screen.press("?d")
