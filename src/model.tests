@@ -11,18 +11,18 @@ pub type Day = Int where 6 <= it <= 8
 // A purchase and an installation spell each name in different ways.
 pub table Product | listed: Str  | found: Str {
   db              | "SQL Server" | " sql  SERVER"
-  os              | "SQL"        | "ＳＱＬ"
+  os              | "SQL"        | "Ｓ ＱＬ"
 }
 
 pub table Edition | listed: Str | found: Str {
   standard        | "Std"       | "STD"
-  enterprise      | "Std Plus"  | "std plus"
+  enterprise      | "Std Plus"  | "stdplus"
   web             | "Web"       | "W\u{200b}eb"
 }
 
 pub table Company | listed: Str | found: Str {
   head            | "본사"      | "\u{1107}\u{1169}\u{11ab}사"
-  mobile          | "모바일"    | "모바일 "
+  mobile          | "모바일"    | "모 바일 "
 }
 
 // These are in order of age.

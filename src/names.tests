@@ -4,7 +4,42 @@ fn permits(term: Str, name: Str) -> Bool {
 
 test "case and spacing don't count" {
   expect Name(" SQL  Server").matches(Name("sql server\u{3000}"))
-  expect not Name("SQL Server").matches(Name("SQLServer"))
+  expect Name("SQL Server").matches(Name("SQLServer"))
+}
+
+// No letter starts another. The _ is a place for a space inside one.
+const letters: List<Text> = ["a", "B", "7", "-", ".", "빛", "\u{1112}_\u{1161}", "e_\u{301}"]
+const spaces: List<Text> = ["", " ", "  ", "\t", "\u{a0}", "\u{2009}", "\u{3000}", "\u{3164}"]
+
+type Letters = List<u8> where 1 <= it.size <= 6
+
+fn spaced_name(choices: [u8], gaps: [u8; 6]) -> Name {
+  var typed = ""
+  for at, choice in choices {
+    typed.add("{letters[choice % letters.size]}_".replace("_", spaces[gaps[at] % spaces.size]))
+  }
+
+  Name(typed)
+}
+
+test "names match just when their letters do, wherever their spaces are" (
+  a: Letters,
+  b: Letters,
+  a_gaps: [u8; 6],
+  b_gaps: [u8; 6],
+) {
+  other = each(a, b)
+  is_same = a.map(at => at % letters.size) == other.map(at => at % letters.size)
+  expect spaced_name(a, a_gaps).matches(spaced_name(other, b_gaps)) == is_same
+}
+
+test "a space in any text doesn't make another name" (start: Text, end: Text) {
+  expect Name("{start} {end}").key == Name("{start}{end}").key
+}
+
+test "spaces still say where a name's words are" {
+  expect not Name(each("Standard or Web", "up to Web", "Web and up", "Web below")).is_clear()
+  expect Name(each("StandardorWeb", "A ll", "전 사", "한 빛이 하", "a. .b")).is_clear()
 }
 
 test "Hangul matches whether it's in syllables or in separate letters" {
