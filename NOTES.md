@@ -13,8 +13,6 @@
   that has both, a license for one would cover the other.
 - **Does a higher edition cover a lower one, or a parent company its subsidiaries?** Only if the
   purchase names them. Nothing is inferred.
-- **Is `한빛 모바일` the same name as `한빛모바일`?** Here it isn't, though Korean is written both ways, so
-  the slip shows as a shortage. The other choice is to ignore every space.
 - **Should a name that no installation has be pointed out?** Only its spelling is judged here. So a
   typing slip, a phrase that isn't known, or a list that could be one name, such as
   `Standard/Enterprise`, `본사·모바일`, `Standard+` or `7.10` for `7..10`, is taken as one. The purchase
@@ -32,7 +30,7 @@
 
 ## Other rules
 
-- Names match whatever their case, character width, invisible characters or extra spaces. A blank
+- Names match whatever their case, character width, invisible characters or spaces. A blank
   product matches nothing, and only `*` permits a blank edition, release or subsidiary.
 - In a term or a release, a full-width comma, star, letter or digit is typed as the usual one.
 - One edition or subsidiary can't look like a list, a range or a wildcard, in a term or in an

@@ -59,6 +59,9 @@ The usual terms in words, such as `2019 and older`, `2019 이하` or `Standard o
 other text is taken as one name, so check the terms that the explanation spells out. If a release
 really has other words in its name, join them with `_`, as in `8_Stream`.
 
+Spaces don't count in a product, an edition or a subsidiary, so `한빛 모바일` is `한빛모바일`. A name is
+still shown, saved and exported with its spaces.
+
 Releases go by age: 2008 RC1, 2008, 2008 SP2, 2008 R2, 2012. A release that a term names, alone or as
 the newest end of a range, also permits its updates. An update is that same release followed by one
 or more of these, and nothing else:

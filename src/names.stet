@@ -1,15 +1,19 @@
 // The names of products, editions and subsidiaries, and the lists of them that a purchase permits.
 import unicode
 
-// A name as it was typed. Case, spacing, full-width forms, invisible characters and the way that
+// A name as it was typed. Case, spaces, full-width forms, invisible characters and the way that
 // Hangul was composed don't count when two are compared, since names are pasted from many systems.
 pub type Name { spelling: Text, pub readonly key: Text }
 
 pub fn Name.new(typed: Str) -> Name {
   visible = unicode.split_where(typed, c => unicode.is_default_ignorable(c)).join("")
   spelling = unicode.words(visible).join(" ")
-  Name { spelling, key: unicode.name_key(unicode.nfkc(spelling)) }
+
+  // Letters that a space kept apart may now compose.
+  Name { spelling, key: unicode.name_key(fold(spelling).replace(" ", "")) }
 }
+
+fn fold(spelling: Str) -> Text { unicode.name_key(unicode.nfkc(spelling)) }
 
 pub Name is Shown, FromText {
   fn text(self) -> Text { @spelling }
@@ -41,9 +45,9 @@ const kinds: List<Text> = [
   "버전",
 ]
 
-fn means_any(key: Str) -> Bool {
+fn means_any(folded: Str) -> Bool {
   words_for_any.any(word => {
-    key.strip_prefix(word) is some(rest) and (rest.is_empty() or is_one_of(rest.trim(), kinds))
+    folded.strip_prefix(word) is some(rest) and (rest.is_empty() or is_one_of(rest.trim(), kinds))
   })
 }
 
@@ -59,20 +63,20 @@ const words_for_range: List<Text> = [
 const signs_of_several: List<Text> = [",", "*", ";", "、", "..", "~", "또는", "혹은", "및"]
 const endings_for_range: List<Text> = ["이하", "이상", "제외"]
 
-// Returns true if this may have been meant as a list, a range or a wildcard. It takes a key, where
-// every width of comma and star is the usual one.
-pub fn means_several(key: Str) -> Bool {
-  words = unicode.split_where(key, c => c is ' ' | '(' | ')').filter(word => not word.is_empty())
-  means_any(key)
-    or signs_of_several.any(sign => key.contains(sign))
+// Returns true if this may have been meant as a list, a range or a wildcard. It takes folded text,
+// which still has its spaces, and where every width of comma and star is the usual one.
+pub fn means_several(folded: Str) -> Bool {
+  words = unicode.split_where(folded, c => c is ' ' | '(' | ')').filter(word => not word.is_empty())
+  means_any(folded)
+    or signs_of_several.any(sign => folded.contains(sign))
     or words.any(word => is_one_of(word, words_for_several))
     or words.any(word => endings_for_range.any(ending => word.ends_with(ending)))
     or (words.last() is some(last) and is_one_of(last, words_for_range))
-    or key.starts_with("up to ")
-    or key.ends_with(" and up")
+    or folded.starts_with("up to ")
+    or folded.ends_with(" and up")
 }
 
-pub fn Name.is_clear(self) -> Bool { not means_several(@key) }
+pub fn Name.is_clear(self) -> Bool { not means_several(fold(@spelling)) }
 
 // The editions or the subsidiaries that a purchase permits, written as "*" or "Standard, Web".
 pub type NameTerm = unrestricted | only(List<Name>)
