@@ -2,21 +2,9 @@
 
 ## Open questions about the spec
 
-- **What happens to a pin that an edit or a new audit date makes impossible?** The spec says both
-  that pins stand and that a license covers only what its terms allow. The terms win: the pin is
-  kept and flagged, but holds nothing until it fits again. If a row's pins add up to more than its
-  count, all of them are suspended, since choosing among them would depend on their order.
-- **Does a license still count on the day that it expires?** Here it does.
-- **How are releases ordered?** By their numbers, so 8.9 < 8.10 and 2012 < 2012 R2 < 2016. "Up to
-  8" therefore leaves out 8.4. Where a vendor's numbers aren't in order of age, list the releases.
-- **Is 5.01 the same release as 5.1?** Here it is, since leading zeros don't count. For a vendor
-  that has both, a license for one would cover the other.
-- **Does a higher edition cover a lower one, or a parent company its subsidiaries?** Only if the
-  purchase names them. Nothing is inferred.
-- **Should a name that no installation has be pointed out?** Only its spelling is judged here. So a
-  typing slip, a phrase that isn't known, or a list that could be one name, such as
-  `Standard/Enterprise`, `본사·모바일`, `Standard+` or `7.10` for `7..10`, is taken as one. The purchase
-  then covers too little, and the shortage's explanation says which term rules it out.
+- **Should a purchase whose product is blank or `*` be unmatched?** The ticket says that `*` never is.
+  Here that goes for editions, releases and subsidiaries. A product of `*` is just a name, and a
+  blank one matches nothing, so such a purchase covers nothing and is pointed out.
 
 ## Rules that must always hold
 
@@ -27,6 +15,11 @@
 5. The group shown for a shortage really is short by that much: nothing outside it could help.
 6. The evidence says what the screen says, and never replaces an earlier file.
 7. My edits are never silently lost, and never overwrite somebody else's.
+8. Every audit that has opened still opens, and each purchase permits all that it did.
+9. A license covers nothing that its terms don't name, apart from updates, and other spellings of the
+   same name or release. No edition or company implies another.
+10. The warning of unmatched purchases changes no figure, refuses nothing and corrects nothing. The
+    same purchases are unmatched in any order of the rows.
 
 ## Other rules
 
@@ -53,11 +46,20 @@
 - The same goes for an installation in a file whose edition, release or subsidiary a cell would
   refuse. It's still counted and covered as it was read. The evidence's summary lists any unclear
   rows. A file with a term such as `2019-`, `2019.` or `.2019` doesn't open.
+- A purchase is unmatched when it's between its dates, its count is above 0, and either no
+  installation has its product while the audit is short, or its product is short and it lists a name
+  that isn't installed. That's an edition or a single release among that product's rows, or a
+  subsidiary among all rows. Rows with a count of 0 count, and so does a shortage that pins cause.
+- A purchase that's both unclear and unmatched has the status "unclear terms", but is in both
+  warnings and on both of the evidence's lines.
+- A license counts on the day that it expires.
 - A count is from 0 to 1,000,000,000.
 - A new or copied row has a count of 0. A new purchase starts with `*` for each term.
 - A new row's id is the next after the highest, or the lowest free one if that's 4294967295.
 - A pin is a minimum: the calculation may assign more between the same two rows. If a file has
   several pins between them, they add up.
+- A pin that can't hold is suspended: it's kept and flagged, but holds nothing until it fits again.
+  If a row's pins add up to more than its count, all of them are suspended.
 - A new or raised pin that couldn't hold is refused. Deleting a row deletes its pins.
 - "Pins cost N" means that N more installations could be covered with no pins.
 - A shortage group has every row that some best allocation leaves short, joined by the unpinned
