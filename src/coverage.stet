@@ -6,6 +6,7 @@ import ./links { Link, add_up_to, joins, licenses_from, licenses_on }
 import ./pins { Suspended }
 import ./rules { between, holding_pins, is_allowed, is_best, is_lawful, pin_holds }
 import ./shortages { Group, accounts_for, has_positions, is_true_of, left_short }
+import ./unmatched { Mismatch, is_unmatched }
 
 pub type Coverage {
   pub readonly audit: Audit,
@@ -19,6 +20,8 @@ pub type Coverage {
   // The rows that may have been misread.
   pub readonly unclear_purchases: List<PurchaseId>,
   pub readonly unclear_installations: List<InstallationId>,
+  // The purchases that may have a slip, in the order of their rows.
+  pub readonly unmatched: Map<PurchaseId, List<Mismatch>>,
   group_positions: Map<InstallationId, Size>,
 }
   // The allocation is this audit's.
@@ -62,6 +65,9 @@ pub type Coverage {
   }
   claim has_positions(@groups, @group_positions)
   claim accounts_for(@audit, @allocation, @groups)
+  claim every row in @audit.purchases {
+    @unmatched.has(row.id) == is_unmatched(@audit, @allocation, row)
+  }
 
 pub fn Coverage.new(take audit: Audit) -> Coverage {
   claim result.audit == audit
@@ -101,6 +107,7 @@ pub fn Coverage.new(take audit: Audit) -> Coverage {
     cost_of_pins,
     unclear_purchases,
     unclear_installations,
+    unmatched: unmatched.find(audit, allocation),
     group_positions,
   }
 }

@@ -233,3 +233,35 @@ fn World.most_covered(self) -> Int {
   fewest_left = outcomes.keys().map(left => left.sum()).min() else panic("there's an outcome")
   @purchases.sum(row => row.count) - fewest_left
 }
+
+// Returns each name that makes the purchase unmatched, such as "edition Web".
+pub fn World.unmatched_names(self, purchase: Bought) -> List<Text> {
+  if purchase.count == 0 or purchase.first_day == 8 or purchase.last_day == 6 { return [] }
+  rows = @installations.filter(row => row.product is not none and row.product == purchase.product)
+  if rows.is_empty() {
+    return if @least_shortfall() > 0 { ["product {purchase.product?.listed else ""}"] } else { [] }
+  }
+
+  rest = @after_pins()
+  uncovered = rest.installations.filter(row => row.product == purchase.product)
+  if (World { ..rest, installations: uncovered }).least_shortfall() == 0 { return [] }
+
+  var names = List<Text>()
+  for edition in purchase.editions {
+    if rows.all(row => row.edition != edition) { names.push("edition {edition.listed}") }
+  }
+
+  for versions in purchase.releases {
+    if versions is :just(_) | :xp and rows.all(row => not versions.has(row.release)) {
+      names.push("release {versions.written()}")
+    }
+  }
+
+  for company in purchase.companies {
+    if @installations.all(row => row.company != company) {
+      names.push("subsidiary {company.listed}")
+    }
+  }
+
+  names
+}

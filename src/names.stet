@@ -115,6 +115,12 @@ pub fn NameTerm.permits(self, name: Name) -> Bool {
   }
 }
 
+// * lists none.
+pub fn NameTerm.names(self) -> [Name] {
+  :only(names) = self else return []
+  names
+}
+
 pub fn NameTerm.is_clear(self) -> Bool {
   :only(names) = self else return true
   names.all(name => name.is_clear())

@@ -250,6 +250,11 @@ fn Span.written(self) -> Text {
   }
 }
 
+// Returns true if a term that names just this release permits the other.
+pub fn Release.permits(self, other: Release) -> Bool {
+  @parts == other.parts or other.updates(self)
+}
+
 fn Span.includes(self, release: Release) -> Bool {
   claim result == is_in_span(release, self)
 
@@ -262,7 +267,7 @@ fn Span.includes(self, release: Release) -> Bool {
   claim if result and self is :exactly(named) { release.parts.first() == named.parts.first() }
 
   match self {
-    :exactly(named) => named.parts == release.parts or release.updates(named)
+    :exactly(named) => named.permits(release)
     :range(oldest, newest) => release.is_numbered()
       and not (oldest is some(bound) and release.parts < bound.parts)
       and not (newest is some(bound) and release.parts > bound.parts and not release.updates(bound))
@@ -326,7 +331,7 @@ spec fn is_update_of(release: Release, base: Release) -> Bool {
   }
 }
 
-spec fn is_in_span(release: Release, span: Span) -> Bool {
+pub spec fn is_in_span(release: Release, span: Span) -> Bool {
   parts = release.parts
   match span {
     :exactly(named) => parts == named.parts or is_update_of(release, named)
@@ -359,6 +364,12 @@ pub fn ReleaseTerm.permits(self, release: Release) -> Bool {
     :unrestricted => true
     :only(spans) => spans.any(span => span.includes(release))
   }
+}
+
+// Returns the releases that it names alone, and not as the end of a range.
+pub fn ReleaseTerm.singles(self) -> List<Release> {
+  :only(spans) = self else return []
+  spans.filter_map(span => if span is :exactly(release) { release } else { none })
 }
 
 pub fn ReleaseTerm.is_clear(self) -> Bool {
