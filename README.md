@@ -76,6 +76,19 @@ an update stops there: `..8 Update 202` leaves out 8u391.
 A further number isn't an update. Releases go by their numbers, so 5.01 is 5.1, `..8` leaves out 8.4,
 and `..19c` leaves out 19.3. To permit all of release 8, write `8..8.999`.
 
+## Unmatched purchases
+
+A slip in a purchase, such as `SQL Sever` or `Standard/Enterprise`, looks like a shortage. So a
+purchase that's between its dates and has a count above 0 is pointed out as unmatched if:
+
+- no installation has its product, and the audit has a shortfall; or
+- its product has a shortfall, and it lists an edition that no installation of that product has, a
+  single release that permits none of them, or a subsidiary that no installation of any product has.
+
+The warnings line says "2 purchases unmatched (see P1)", each one's explanation gives the names, and
+the evidence's summary lists their ids. A range or a term of `*` is never unmatched. It's only a
+warning, and changes no figure.
+
 ## How sure it is
 
 **Checked on every calculation, by checks that are proved.** The maximum flow itself isn't proved.

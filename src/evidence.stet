@@ -34,6 +34,8 @@ fn summary(coverage: Coverage) -> Text {
   unclear = coverage.unclear_purchases.map(id => id.label())
     + coverage.unclear_installations.map(id => id.label())
   if not unclear.is_empty() { out.write_row(["Unclear rows", unclear.join(" ")]) }
+  unmatched = coverage.unmatched.map((id, _) => id.label())
+  if not unmatched.is_empty() { out.write_row(["Unmatched purchases", unmatched.join(" ")]) }
   out.take_text()
 }
 

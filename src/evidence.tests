@@ -162,8 +162,14 @@ test "a reader who has only the evidence finds what the model does" (drawn: Worl
         "not started"
       } else if model.last_day == 6 {
         "expired"
+      } else if not world.unmatched_names(model).is_empty() {
+        "unmatched"
       } else {
         "valid"
       }
   }
+
+  unmatched = purchases.filter(row => row["Status"] == "unmatched").map(row => row["ID"])
+  listed = rows.filter(row => row[0] == "Unmatched purchases").map(row => row[1])
+  expect listed == if unmatched.is_empty() { [] } else { [unmatched.join(" ")] }
 }

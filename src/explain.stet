@@ -3,8 +3,9 @@ import ./audit { Installation, Purchase }
 import ./coverage { Coverage, group_label }
 import ./links { Link }
 import ./names { NameTerm }
-import ./sheets { Tone, describe }
+import ./sheets { PurchaseColumn, Tone, describe }
 import ./tally { Tally }
+import ./unmatched { Mismatch }
 
 pub data Line { text: Text, tone: Tone = :plain, is_heading: Bool = false }
 
@@ -123,6 +124,10 @@ pub fn purchase(coverage: Coverage, row: Purchase) -> Explanation {
     })
   }
 
+  if coverage.unmatched.get(row.id) is some(mismatches) {
+    explanation.add_section("Unmatched names", mismatches.map(one => mismatch_line(one)))
+  }
+
   if coverage.groups.find_where(group => group.purchases.has(row.id)) is some(position) {
     add_group(edit explanation, coverage, position)
   }
@@ -136,6 +141,18 @@ pub fn purchase(coverage: Coverage, row: Purchase) -> Explanation {
   )
 
   explanation
+}
+
+fn mismatch_line(mismatch: Mismatch) -> Line {
+  (column, reason): (PurchaseColumn, Text) = match mismatch {
+    :product(name) if name.is_blank() => (:product, "it's blank, so it matches no installation")
+    :product(name) => (:product, "no installation has {name}")
+    :edition(name) => (:editions, "no installation of this product has {name}")
+    :release(release) => (:releases, "no installation of this product has {release} or its updates")
+    :subsidiary(name) => (:subsidiaries, "no installation has {name}")
+  }
+
+  Line { text: "{column.title}: {reason}", tone: :warning }
 }
 
 fn link_line(link: Link, other_end: Str) -> Line {

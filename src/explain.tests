@@ -65,6 +65,27 @@ test "a purchase shows its terms and where it goes" {
   expect text_of(purchase(sample(), sample().audit.purchases[2])).contains("covers nothing")
 }
 
+test "an unmatched purchase gives each name with its column" {
+  purchases = [
+    bought(1, "Std, Ent, Web", "2016", "본사, 모바일"),
+    bought(1, "Ent", product: "BD"),
+    bought(1, product: ""),
+  ]
+
+  coverage = Coverage(audit_of(purchases, [installed(1)]))
+  texts = coverage.audit.purchases.map(row => text_of(purchase(coverage, row)))
+  expect texts[0] == """
+    Permits Std or Ent or Web, 2016 and its updates, 본사 or 모바일. 0 of 1 license used.
+    Unmatched names
+      Editions: no installation of this product has Ent
+      Editions: no installation of this product has Web
+      Releases: no installation of this product has 2016 or its updates
+      Subsidiaries: no installation has 모바일
+    """
+  expect texts[1].ends_with("Unmatched names\n  Product: no installation has BD")
+  expect texts[2].ends_with("Product: it's blank, so it matches no installation")
+}
+
 test "a purchase is offered with each of its terms" {
   expect offer(bought(1200, "Std", "2016..2019", "본사, 모바일"))
     == "P0: has 1,200, for Std, 2016 to 2019 (and updates of 2019), 본사 or 모바일"

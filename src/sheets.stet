@@ -144,6 +144,8 @@ spec fn shows_purchase(cells: [Text], coverage: Coverage, row: Purchase) -> Bool
     and has_number(cells[Int(PurchaseColumn.unused)], row.count - used)
     and (cells[Int(PurchaseColumn.status)] == "not started") == is_early
     and (cells[Int(PurchaseColumn.status)] == "expired") == (is_late and not is_early)
+    and (if cells[Int(PurchaseColumn.status)] == "unmatched" { coverage.unmatched.has(row.id) })
+    and (if cells[Int(PurchaseColumn.status)] == "valid" { not coverage.unmatched.has(row.id) })
 }
 
 spec fn shows_link(cells: [Text], link: Link) -> Bool {
@@ -217,22 +219,24 @@ fn installation_row(coverage: Coverage, row: Installation) -> Row {
 table Status  | title: Str      | tone: Tone {
   valid       | "valid"         | :plain
   unclear     | "unclear terms" | :warning
+  unmatched   | "unmatched"     | :warning
   not_started | "not started"   | :inactive
   expired     | "expired"       | :inactive
 }
 
-fn status_on(row: Purchase, date: Date) -> Status {
-  match row.date_objection(date) {
+fn status_of(coverage: Coverage, row: Purchase) -> Status {
+  match row.date_objection(coverage.audit.date) {
     some(:expired(_)) => :expired
     some(_) => :not_started
-    none => if row.has_clear_terms() { :valid } else { :unclear }
+    none if not row.has_clear_terms() => :unclear
+    none => if coverage.unmatched.has(row.id) { :unmatched } else { :valid }
   }
 }
 
 fn purchase_row(coverage: Coverage, row: Purchase) -> Row {
   claim shows_purchase(result.cells, coverage, row)
 
-  status = status_on(row, coverage.audit.date)
+  status = status_of(coverage, row)
   cells = PurchaseColumn.all.map(column => match column {
     :id => row.id.label()
     :reference => "{row.reference}"

@@ -185,6 +185,11 @@ fn warning_line(coverage: Coverage) {
     warnings.push("{count} unclear (see {first.label()})")
   }
 
+  if coverage.unmatched.keys().first() is some(first) {
+    count = coverage.unmatched.size.with_noun("purchase", "purchases")
+    warnings.push("{count} unmatched (see {first.label()})")
+  }
+
   if not coverage.suspended.is_empty() {
     warnings.push("{coverage.suspended.size.with_noun("pin", "pins")} suspended")
   }
