@@ -99,7 +99,7 @@ shown. It's proved of any answer that passes that:
 - A license only covers an installation of its product whose edition, release and subsidiary it
   lists, or an update of that release, and only between its dates. This starts from the terms as they
   were read. Turning what you type into a name, a release or a range is only tested, and so are the
-  order of releases and which words count as an update.
+  order of releases, which words count as an update, and that spaces in a name don't count.
 - Apart from the pins, no rearrangement could cover more, and the total shortfall is the number
   installed less the number covered.
 - The same rows in another order have the same total shortfall.
@@ -116,6 +116,10 @@ shown. It's proved of any answer that passes that:
 
 - A pin is kept exactly when its terms allow it and neither of its rows has too many pinned, so if
   all the pins can be kept, they are.
+- A purchase is found to be unmatched exactly when the rule above says so, starting from its names as
+  they were read. Its status is then never "valid", and no other purchase's is "unmatched". Which
+  names are given, the warnings line, the evidence's line, and that the same purchases are unmatched
+  in any order of the rows, are only tested.
 - The functions that move and sort rows change nothing but their order, and a new row gets an id
   that no other has.
 - Undo brings back the audit as it was before the last change, redo reverses that, and a new change

@@ -96,6 +96,11 @@ pub fn Coverage.new(take audit: Audit) -> Coverage {
     shortages.nothing_outside_helps(audit, allocation.pinned, group, other)
   }
 
+  lines = links.find(audit, allocation.pinned + allocation.assigned, suspended)
+  prove every link in lines { link.fault is not none or link.pinned <= link.licenses } by {
+    holding_pins_are_kept(audit, allocation.assigned, link)
+  }
+
   unclear_purchases = audit.purchases.filter(row => not row.has_clear_terms()).map(row => row.id)
   unclear_installations = audit.installations.filter(row => not row.is_clear()).map(row => row.id)
   Coverage {
@@ -103,13 +108,19 @@ pub fn Coverage.new(take audit: Audit) -> Coverage {
     allocation,
     groups,
     suspended,
-    links: links.find(audit, allocation.pinned + allocation.assigned, suspended),
+    links: lines,
     cost_of_pins,
     unclear_purchases,
     unclear_installations,
     unmatched: unmatched.find(audit, allocation),
     group_positions,
   }
+}
+
+proof fn holding_pins_are_kept(audit: Audit, assigned: [Assignment], link: Link) {
+  claim audit.pins.any(pin => joins(link, pin) and not pin_holds(audit, pin))
+    or between(audit.pins, link.purchase, link.installation)
+      <= between(holding_pins(audit) + assigned, link.purchase, link.installation)
 }
 
 pub fn Coverage.installed(self) -> Int { @audit.installations.sum(row => row.count) }

@@ -252,6 +252,8 @@ fn Span.written(self) -> Text {
 
 // Returns true if a term that names just this release permits the other.
 pub fn Release.permits(self, other: Release) -> Bool {
+  claim result == is_in_span(other, :exactly(self))
+
   @parts == other.parts or other.updates(self)
 }
 
@@ -368,6 +370,10 @@ pub fn ReleaseTerm.permits(self, release: Release) -> Bool {
 
 // Returns the releases that it names alone, and not as the end of a range.
 pub fn ReleaseTerm.singles(self) -> List<Release> {
+  claim every release: Release {
+    result.has(release) == (self is :only(listed) and listed.has(:exactly(release)))
+  }
+
   :only(spans) = self else return []
   spans.filter_map(span => if span is :exactly(release) { release } else { none })
 }
