@@ -93,8 +93,10 @@ proof fn nothing_passes_limit(audit: Audit, pinned: [Assignment], other: [Assign
   require is_closed(audit, cut), is_lawful(audit, pinned + other)
   claim total(other) <= limit(audit, pinned, cut)
 
-  // Every assignment crosses the cut, and no row can pass more than its pins have left it.
+  // Every assignment crosses the cut.
   everything_crosses(audit, other, cut)
+
+  // No purchase can pass more than its pins have left it.
   prove every row in audit.purchases { used(other, row.id) <= row.count - used(pinned, row.id) }
 
   // The same goes for the installations.
@@ -118,6 +120,7 @@ proof fn everything_crosses(audit: Audit, assignments: [Assignment], cut: Cut) {
 proof fn crossing_adds_up(audit: Audit, a: [Assignment], b: [Assignment], cut: Cut) {
   claim crossing(audit, a + b, cut) == crossing(audit, a, cut) + crossing(audit, b, cut)
 
+  // The purchases' side adds up row by row.
   sum_of_two(
     audit.purchases,
     row => used_inside(a, cut, row.id),

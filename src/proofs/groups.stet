@@ -66,7 +66,6 @@ pub proof fn nothing_outside_helps(
   claim left_short(audit, group, pinned + other) >= group.needed - group.available
 
   prove every row in audit.purchases { used(other, row.id) <= row.count - used(pinned, row.id) }
-  prove every one in other { is_allowed(audit, one) }
 
   // Whatever covers one of the group's installations is one of the group's own licenses.
   prove every one in other {
