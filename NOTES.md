@@ -2,9 +2,9 @@
 
 ## Open questions about the spec
 
-- **Should a purchase whose product is blank or `*` be unmatched?** The ticket says that `*` never is.
-  Here that goes for editions, releases and subsidiaries. A product of `*` is just a name, and a
-  blank one matches nothing, so such a purchase covers nothing and is pointed out.
+- **Should an import match `10 22H2` with `10 22 H2`, or `15 SP0` with `15 SP`?** A term that names one
+  permits the other, but only the first is an update, which a license for 10 or 15 covers. If they
+  added up to one row, the line that came first would decide the shortfall. So here they're two rows.
 
 ## Rules that must always hold
 
@@ -20,6 +20,12 @@
    same name or release. No edition or company implies another.
 10. The warning of unmatched purchases changes no figure, refuses nothing and corrects nothing. The
     same purchases are unmatched in any order of the rows.
+11. After an import, the counts for each pair that the file speaks for add up to exactly the file's,
+    and every other row is as it was.
+12. Importing the same file again changes nothing, and the order of its lines never changes the
+    shortfall.
+13. A refused or canceled import changes nothing. No import deletes a row or a pin, or changes the
+    file that it reads.
 
 ## Other rules
 
@@ -50,6 +56,7 @@
   installation has its product while the audit is short, or its product is short and it lists a name
   that isn't installed. That's an edition or a single release among that product's rows, or a
   subsidiary among all rows. Rows with a count of 0 count, and so does a shortage that pins cause.
+- A product has no wildcard, so a purchase whose product is blank or `*` can be unmatched.
 - A purchase that's both unclear and unmatched has the status "unclear terms", but is in both
   warnings and on both of the evidence's lines.
 - A license counts on the day that it expires.
@@ -73,3 +80,13 @@
 - An export or a rescued audit whose name is taken gets `-2`, `-3` and so on.
 - In the evidence, text that a spreadsheet would run or convert, such as release 8.10 or `DEC-21`,
   has a `'` before it.
+- An imported file's name ends in `.csv` or `.CSV`, and has no folder in it. If it can't be read, the
+  name stays open to be corrected.
+- An import refuses a file with a NUL character, as UTF-16 has, or with no headings. One with only
+  headings changes nothing. Blank lines above the headings are skipped, and count as rows.
+- If the headings are bad, only they are listed. Otherwise every bad cell is. A repeated purchase, or a
+  sum that's too large, is listed at the later line, and names the first that it matches.
+- An import drops just one `'` from a cell. A blank count is refused, and a line with a count of 0 is
+  imported like any other.
+- In an import, an edition that's listed twice counts once, and editions of `*` match only `*`. A
+  purchase takes the file's releases and subsidiaries even if only their spelling differs.
