@@ -158,6 +158,17 @@ fn Release.updates(self, base: Release) -> Bool {
   end > 0 and @update_starts.has(end) and @parts.starts_with(base.parts[..end])
 }
 
+// What all the spellings of one release have in common. It tells 10 22H2 from 10 22 H2, which sorts
+// the same but isn't an update, so that a term permits all the releases with one key or none.
+pub data ReleaseKey { parts: List<Part>, update_starts: List<Size> }
+
+pub fn Release.key(self) -> ReleaseKey {
+  // RTM and GA have a start but no part, so theirs is the end's or the next update's.
+  var update_starts = @update_starts.filter(start => start < @parts.size - 1)
+  update_starts.dedup()
+  ReleaseKey { parts: @parts, update_starts }
+}
+
 // Nothing says whether XP is older than 10, so only releases that start with a number have an
 // order.
 fn Release.is_numbered(self) -> Bool { @parts.first() is some((digits, _)) and digits > 0 }

@@ -193,6 +193,29 @@ test "an update has to be as new as a range's oldest end" {
   expect permits("8 SP2..8", "8 SP3") and not permits("8 SP2..8", each("8", "8 SP1"))
 }
 
+fn key_of(release: Str) -> ReleaseKey {
+  (Release.read(release) else panic("{release} isn't a release")).key()
+}
+
+test "the spellings of a release have one key, and an update has its own" {
+  expect key_of("2016") == key_of(each("2016.0", "02016", "2016 RTM", "2016 ga"))
+  expect key_of("8 Update 2") == key_of(each("8u2", "8.0_UPDATE_2", "8 GA u2", "8u2 RTM"))
+  expect key_of("2016") != key_of(each("2016 SP2", "2016 R2", "2016.1", ""))
+  expect key_of("10 22H2") != key_of("10 22 H2") and key_of("15 SP0") != key_of("15 SP")
+}
+
+test "a term permits all the releases with one key, or none of them" {
+  pieces = ["", " SP", "0", "1", " 22", "H2", " H2", " RTM", "c", " c"].map(piece => "{piece}")
+  terms = pieces.flat_map(piece => ["10{piece}", "..10{piece}"].map(term => "{term}"))
+  var answers = Map<ReleaseKey, List<Bool>>()
+  for start in pieces.flat_map(first => pieces.map(second => "10{first}{second}")) {
+    for release in pieces.map(last => "{start}{last}") {
+      answer = terms.map(term => permits(term, release))
+      expect answers.get_or_insert(key_of(release), answer) == answer
+    }
+  }
+}
+
 test "an installation has one release, not a range or a list" {
   expect Release.read(each("..2019", "2016~2019", "7, 8", "*")) is none
 }
