@@ -1,4 +1,4 @@
-// Reads what the auditor types into a cell.
+// Reads what the auditor types into a cell, or imports into one.
 import time { Date }
 import unicode
 import ./audit { Count, Installation, Purchase, max_count }
@@ -69,11 +69,15 @@ fn read_releases(typed: Str) -> ReleaseTerm {
   term
 }
 
+const release_advice = "Write one release, such as 2019, 8.10 or 2012 R2."
+
+fn read_any_release(typed: Str) -> Release {
+  Release.read(narrowed(typed)) else refuse(release_advice)
+}
+
 fn read_release(typed: Str) -> Release {
-  text = narrowed(typed)
-  advice = "Write one release, such as 2019, 8.10 or 2012 R2."
-  release = Release.read(text) else refuse(advice)
-  if not release.is_clear() { refuse("{advice} {joining_advice}") }
+  release = read_any_release(typed)
+  if not release.is_clear() { refuse("{release_advice} {joining_advice}") }
   release
 }
 
@@ -114,6 +118,31 @@ pub fn set_installation(edit row: Installation, column: InstallationColumn, type
     :subsidiary => row.subsidiary = read_listable_name(typed)
     :count => row.count = read_count(typed)
     :id | :covered | :short | :group => refuse(calculated)
+  }
+}
+
+fn read_required_name(text: Str) -> Name {
+  name = Name(text)
+  if name.is_blank() { refuse("It can't be blank.") }
+  name
+}
+
+pub fn import_purchase(edit row: Purchase, column: PurchaseColumn, text: Str) {
+  match column {
+    :reference => row.reference = read_required_name(text)
+    :product => row.product = read_required_name(text)
+    else => set_purchase(edit row, column, text)
+  }
+}
+
+// A scan says what's installed, so it may have a value that's unclear, as a saved audit may.
+pub fn import_installation(edit row: Installation, column: InstallationColumn, text: Str) {
+  match column {
+    :product => row.product = read_required_name(text)
+    :edition => row.edition = Name(text)
+    :release => row.release = read_any_release(text)
+    :subsidiary => row.subsidiary = Name(text)
+    else => set_installation(edit row, column, text)
   }
 }
 

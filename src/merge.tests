@@ -1,7 +1,5 @@
-// A slow model of the ticket's matching. It compares what names mean, and never how they're
-// spelled.
+// A slow model of the ticket's matching. It compares what names mean, and never their spelling.
 import ./allocation { allocate }
-import ./audit { InstallationId, PurchaseId }
 import ./model { Few }
 import ./names { Name }
 import ./samples { audit_of, bought, installed, pin }

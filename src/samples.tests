@@ -75,3 +75,11 @@ const telecom_file: [u8] = embed "../examples/telecom.json"
 
 // README.md's example, which is 18 short.
 pub fn telecom() -> Audit { Audit.from_saved(telecom_file) }
+
+pub fn scan_file(lines: [Str]) -> Text {
+  "Product,Edition,Release,Subsidiary,Count\n{lines.join("\n")}\n"
+}
+
+pub fn purchase_file(lines: [Str]) -> Text {
+  "Reference,Product,Editions,Releases,Subsidiaries,Starts,Expires,Count\n{lines.join("\n")}\n"
+}
