@@ -1,6 +1,6 @@
 // The state of the interface, and what the auditor can do to it. It knows nothing of the screen or
 // of files.
-part editing, pinning, rows
+part editing, importing, pinning, rows
 
 import ./audit { Assignment, Audit, Count, Installation, InstallationId, Purchase, PurchaseId }
 import ./cells { Refusal, refuse }
@@ -8,6 +8,7 @@ import ./coverage { Coverage }
 import ./explain { Explanation }
 import ./links { Link }
 import ./pins
+import ./preview { Preview }
 import ./sheets { InstallationColumn, LinkColumn, PurchaseColumn, Sheet, Table }
 
 // Each step of undo holds a copy of the audit.
@@ -31,6 +32,7 @@ pub type App {
   // What's being typed. The cursor stays where it is until this is entered or dropped.
   pub entry: Entry? = none,
   pub pin_choice: PinChoice? = none,
+  pub pending_import: Import? = none,
   pub is_showing_help: Bool = false,
   // Shown until the next key.
   pub notice: Notice? = none,

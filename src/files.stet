@@ -1,7 +1,8 @@
-// The audit's file, and the new files that the program writes in the working folder.
+// The audit's file, and the files that the program imports or writes in the working folder.
 import file_changes { Snapshot }
 import io
 import ./audit { Audit }
+import ./cells { refuse }
 
 // Remembers what the file held, so that a save can't overwrite somebody else's work.
 pub type AuditFile { path: Path, known: Frozen<Snapshot> }
@@ -34,6 +35,17 @@ pub fn AuditFile.save(edit self, audit: Audit) {
   }
 
   @known = Frozen.of(written)
+}
+
+// These are the names that the limits in package.stet let the program read.
+pub fn read_csv(name: Str) -> List<u8> {
+  claim never uses files except [files.read]
+
+  if name.has('/') or not (name.ends_with(".csv") or name.ends_with(".CSV")) {
+    refuse("Name a .csv file in the working folder.")
+  }
+
+  io.read("./{name}") catch e { refuse("Not imported: {e}") }
 }
 
 // Saves a file under the first free name of stem.extension, stem-2.extension and so on, and returns

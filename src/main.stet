@@ -97,7 +97,7 @@ fn export(edit app: App) {
 }
 
 fn show(edit state: State) {
-  view.show(edit state.app, export)
+  view.show(edit state.app, export, files.read_csv)
   if ui.has_changed("revision", "{state.app.revision}") { state.save_changes() }
   if state.app.save_failure is not none and ui.every("retry", retry_interval) {
     state.save_changes()

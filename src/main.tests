@@ -4,7 +4,7 @@ import server/scenarios {
   HostProcess, becomes_true, power_loss, read_file, run_command, set_disk_fault, start_command,
   wait, write_file,
 }
-import ./samples { audit_of, bought, installed, pin }
+import ./samples { audit_of, bought, installed, pin, scan_file, telecom }
 
 // Keys that start an entry in the first installation's count.
 const edit_count = "\x1b[C\x1b[C\x1b[C\x1b[C\r"
@@ -68,11 +68,13 @@ test "each kind of change is saved at once, and so are its undo and redo" with s
     "2]",
     "2c",
     "3d",
+    "iscan.csv\r\r",
   )
   original =
     audit_of([bought(5), bought(1)], [installed(7), installed(1, product: "OS")], [pin(1, 1, 1)])
   with_audit(() => {
     write_file("audit.json", original.to_saved())
+    write_file("scan.csv", scan_file(["DB,Ent,2019,본사,2"]))
     program = launch()
     program.type_text(keys)
     wait(1s)
@@ -228,5 +230,84 @@ test "an export that fails says so, and leaves no part of a file" with scenarios
     set_disk_fault(:full)
     press(program, "x", "Not exported")
     expect read_file("evidence-2027-01-07.csv") is none
+  })
+}
+
+fn with_telecom(scan: [u8], scene: fn()) {
+  with_audit(() => {
+    write_file("audit.json", telecom().to_saved())
+    write_file("scan.csv", scan)
+    scene()
+    expect scenarios.read_file_bytes("scan.csv") == copy scan
+  })
+}
+
+test "a scan is previewed, canceled, applied, repeated and undone" with scenarios {
+  lines = [
+    "\u{feff}Host,subsidiary,Product,Edition,Release",
+    "db1,한빛모바일,SQL Server,Standard,2016",
+    "db2,한빛 모바일,sql server,STANDARD,2016.0",
+    ",,,,",
+    "db3,한빛모바일,SQL Server,Standard,2016 SP2",
+  ]
+  with_telecom(lines.join("\r\n") + "\r\n", () => {
+    program = launch()
+    press(program, "iscan.csv\r", "Shortfall: 18 → 8")
+    for wanted in [
+      "each line counts as one",
+      "I2 SQL Server Standard 2016 at 한빛모바일: 25 → 2",
+      "I12 SQL Server Standard 2016 SP2 at 한빛모바일: added with 1",
+    ] {
+      expect screen(program).contains(wanted)
+    }
+
+    press(program, "\x1b", "Short 18")
+    expect saved_audit() == telecom()
+    press(program, "iscan.csv\r\r", "Short 8")
+    expect Coverage(saved_audit()).allocation.shortfall == 8
+    press(program, "iscan.csv\r", "Nothing would change")
+    press(program, "u", "Short 18")
+    expect saved_audit() == telecom()
+  })
+}
+
+test "an unclear installation is imported, and is the same when it's opened again" with scenarios {
+  with_telecom(scan_file([`macOS,,Big Sur,"Hanbit Co., Ltd.",5`]), () => {
+    for keys in ["iscan.csv\r\r", ""] {
+      program = launch()
+      press(program, keys, "Short 23")
+      expect screen(program).contains("1 installation unclear (see I12)")
+      press(program, "iscan.csv\r", "Nothing would change")
+      expect quit(program) == 0
+    }
+  })
+}
+
+test "only a .csv file in the working folder is imported" with scenarios {
+  (name, message) = each(
+    ("missing.csv", "no such file"),
+    ("", "Name a .csv file"),
+    ("audit.json", "Name a .csv file"),
+    ("../scan.csv", "Name a .csv file"),
+    ("scan.csv", "CSV UTF-8"),
+    ("한빛 1월.CSV", "Shortfall: 18 → 19"),
+  )
+  with_telecom([0xba, 0xbb], () => {
+    write_file("한빛 1월.CSV", scan_file(["OS,,,,1"]))
+    program = launch()
+    press(program, "i{name}\r", message)
+    program.type_text("\x1b")
+    expect quit(program) == 0 and saved_audit() == telecom()
+  })
+}
+
+test "Enter applies what was previewed, even if the file has changed since" with scenarios {
+  with_audit(() => {
+    write_file("scan.csv", scan_file(["DB,Std,2019,본사,9"]))
+    program = launch()
+    press(program, "iscan.csv\r", "7 → 9")
+    write_file("scan.csv", scan_file(["DB,Std,2019,본사,1"]))
+    press(program, "\r", "Short 4")
+    expect count_in("audit.json") == 9
   })
 }

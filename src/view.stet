@@ -2,7 +2,9 @@
 import extra/term_ui as ui
 import extra/tui { Style }
 import ./app { App }
+import ./cells { Refusal }
 import ./coverage { Coverage }
+import ./explain { Line }
 import ./grid { tone_style }
 import ./sheets { Sheet }
 
@@ -13,8 +15,8 @@ pub const theme = ui.Theme {
 }
 
 // This runs again after every key, so the state only changes inside a handler. `export` writes
-// the evidence, since the view has no files.
-pub fn show(edit app: App, export: fn(edit App)) {
+// the evidence and `read_csv` reads a file to import, since the view has no files.
+pub fn show(edit app: App, export: fn(edit App), read_csv: fn(Str) -> List<u8> fails Refusal) {
   ui.intercept_keys(_ => {
     app.notice = none
     false
@@ -34,6 +36,8 @@ pub fn show(edit app: App, export: fn(edit App)) {
   if app.entry is none { shortcuts(edit app, export) }
   status_line(app)
   pin_dialog(edit app)
+  file_dialog(edit app, read_csv)
+  preview_dialog(edit app)
   if app.is_showing_help { help_dialog(edit app) }
 }
 
@@ -51,6 +55,7 @@ fn shortcuts(edit app: App, export: fn(edit App)) {
   if ui.is_pressed(:char('t')) { app.edit_date() }
   if ui.is_pressed(:char('u')) { app.undo() }
   if ui.is_pressed(:char('r')) { app.redo() }
+  if ui.is_pressed(:char('i')) { app.start_import() }
   if ui.is_pressed(:char('x')) { export(edit app) }
   if ui.is_pressed(:char('?')) { app.is_showing_help = true }
   if ui.is_pressed(:char('q')) { ui.quit() }
@@ -62,13 +67,12 @@ fn explanation_panel(app: App) {
   lines = explanation.lines
   height: ui.Length = :percent(if ui.has_focus("explanation") { 70 } else { 45 })
   ui.panel(explanation.title, height: height, () => ui.component(explanation.title, () => {
-    ui.scroll_list("explanation", lines.size, at => {
-      ui.text(lines[at].text, style: Style {
-        ..tone_style(lines[at].tone),
-        bold: lines[at].is_heading,
-      })
-    })
+    ui.scroll_list("explanation", lines.size, at => show_line(lines[at]))
   }))
+}
+
+fn show_line(line: Line) {
+  ui.text(line.text, style: Style { ..tone_style(line.tone), bold: line.is_heading })
 }
 
 fn pin_dialog(edit app: App) {
@@ -96,6 +100,43 @@ fn pin_dialog(edit app: App) {
   if is_canceled { app.pin_choice = none }
 }
 
+fn file_dialog(edit app: App, read_csv: fn(Str) -> List<u8> fails Refusal) {
+  title = "Import into {app.sheet.title}"
+  edit pending = app.pending_import else return
+  if pending.preview is not none { return }
+  var is_entered = false, is_canceled = false
+  ui.dialog("import", title, width: :percent(90), () => {
+    ui.text("The name of a .csv file in the working folder:")
+    is_entered = ui.text_input("file", edit pending.file_name)
+    is_canceled = ui.is_pressed(:escape)
+    ui.label("Enter ok  Esc cancel", style: Style { dim: true })
+  })
+
+  name: Text = pending.file_name.trim()
+  if is_canceled { app.cancel_import() }
+  if is_entered {
+    bytes = read_csv(name) catch refusal { return app.warn(refusal.message) }
+    app.preview_import(name, bytes)
+  }
+}
+
+fn preview_dialog(edit app: App) {
+  pending = app.pending_import else return
+  shown = pending.preview else return
+  var is_entered = false, is_canceled = false
+  ui.dialog("preview", "Import {pending.file_name}", width: :fill, height: :fill, () => {
+    for line in shown.summary { show_line(line) }
+    ui.separator()
+    ui.scroll_list("details", shown.details.size, at => show_line(shown.details[at]))
+    (is_entered, is_canceled) = (ui.is_pressed(:enter), ui.is_pressed(:escape))
+    keys = if shown.audit is none { "Esc close" } else { "Enter apply  Esc cancel" }
+    ui.label("{keys}  ↑ ↓ scroll", style: Style { dim: true })
+  })
+
+  if is_entered { app.apply_import() }
+  if is_canceled { app.cancel_import() }
+}
+
 const key_guide: List<(Text, Text)> = [
   ("1 2 3", "installations, purchases, allocation"),
   ("arrows", "move, as do Page Up, Page Down, Home and End"),
@@ -107,6 +148,7 @@ const key_guide: List<(Text, Text)> = [
   ("n", "go to the next shortage"),
   ("Tab", "enlarge and scroll the explanation, or go back"),
   ("p", "pin licenses to this installation"),
+  ("i", "import a .csv file into sheet 1 or 2"),
   ("x", "export the evidence to the working folder"),
   ("u  r", "undo or redo"),
   ("q", "quit (every change is saved as it's made)"),

@@ -1,16 +1,25 @@
 // A Session runs the view with no terminal.
 import csv
 import ./audit { Assignment, Audit }
+import ./cells { refuse }
 import ./evidence
 import ./model { World }
-import ./samples { audit_of, bought, installed, pin, telecom, with_saved_pins }
+import ./samples {
+  audit_of, bought, installed, pin, purchase_file, scan_file, telecom, with_saved_pins,
+}
 
 const up = "\x1b[A"
 const down = "\x1b[B"
 const left = "\x1b[D"
 const right = "\x1b[C"
 
-type Screen { app: App, session: ui.Session, text: Text = "", highlighted: Text = "" }
+type Screen {
+  app: App,
+  session: ui.Session,
+  text: Text = "",
+  highlighted: Text = "",
+  files: Map<Text, Text> = Map(),
+}
 
 fn Screen.new(audit: Audit, size: (Int, Int) = (80, 24)) -> Screen {
   var screen = Screen { app: App(audit), session: ui.Session.new(size, theme) }
@@ -22,7 +31,13 @@ fn Screen.press(edit self, keys: Str) {
   @session.send_keys(keys, uses_alt: false)
   var app = copy @app
   frame = @session.render((edit provider) => with ui.View = edit provider {
-    show(edit app, (edit shown) => shown.tell("Exported"))
+    show(
+      edit app,
+      (edit shown) => shown.tell("Exported"),
+      name => {
+        copy (@files.get(name) else refuse("There's no such file.")).bytes
+      },
+    )
   })
 
   (@app, @text, @highlighted) = (app, frame.text(), ui.highlighted_text(frame))
@@ -407,9 +422,114 @@ test "the warning counts unclear purchases too, and names the first on the sheet
   expect screen.exported().lines().has("Unmatched purchases,P3 P2")
 }
 
+fn Screen.preview(edit self, file: Str) {
+  @files["in.csv"] = file
+  @press("iin.csv\r")
+}
+
+test "no key or click changes the audit behind an import" {
+  var screen = Screen(sample())
+  screen.press("idq2")
+  expect screen.shows("dq2") and not screen.session.has_quit()
+  screen.press("\x1b")
+  screen.preview(scan_file(["DB,Std,2019,본사,9"]))
+  screen.press("dc]Su2\t{down}\x1b[<0;22;2M")
+  expect screen.shows("Shortfall: 2 → 7") and screen.app.revision == 0
+  screen.press("\r")
+  expect screen.shows("Short 7") and screen.shows("Imported in.csv") and screen.app.revision == 1
+
+  // The grid has the keys again.
+  expect screen.shows("I1 Product")
+  screen.press(down)
+  expect screen.shows("I2 Product")
+}
+
+test "an import that's canceled, refused or changes nothing leaves undo and redo alone" {
+  (line, message, keys) = each(
+    ("DB,Std,2019,본사,9", "Enter apply", "\x1b"),
+    ("DB,Std,2019,본사,x", "refused", "\x1b"),
+    ("DB,Std,2019,본사,x", "refused", "\r"),
+    ("db,std,2019.0,본사,4", "Nothing would change", ""),
+    ("", "Nothing would change", ""),
+  )
+  var screen = Screen(sample())
+  screen.press("t20270108\rt20270109\ru")
+  before = screen.app.coverage
+  screen.preview(scan_file([line]))
+  expect screen.shows(message)
+  screen.press(keys)
+  expect screen.app.coverage.audit == before.audit
+  screen.press("r")
+  expect screen.shows("Audit date 2027-01-09")
+  screen.press("uu")
+  expect screen.app.coverage.audit == sample()
+}
+
+test "a scan with a bad line is refused" {
+  (lines, problems) = each(
+    ("DB,,,,1\n\nDB,,,,-3\n,,,본사,1", "Row 4 (Count)|Row 5 (Product)"),
+    ("한컴오피스,,2022,본사,1,200", "Row 2: It has 6 cells"),
+    ("DB,,,,600000000\nDB,,,,600000000", "Row 3 (Count)"),
+  )
+  var screen = Screen(telecom())
+  screen.preview(scan_file([lines]))
+  expect screen.shows("refused") and problems.split('|').all(problem => screen.shows(problem))
+  screen.press("\r")
+  expect screen.shows("Short 18") and screen.app.revision == 0
+}
+
+test "a purchase list is refused until its slip is mended" {
+  last = "PO-2027-001,Oracle Database,Standard,19c,본사,,,10"
+  good = purchase_file([
+    "PO-2023-208,SQL Server,Enterprise,'..2022,한빛미디어,,2027.12.31,20",
+    "PO-2027-001,Oracle Database,Enterprise,19c,본사,,,4",
+    last,
+  ])
+  (bad, problem) = each(
+    (good.replace("Expires", "Expiry"), "Row 1 (Expires)"),
+    (good + last, "Row 5: It repeats"),
+    (good.replace("'..2022", "2019 and older"), "Row 2 (Releases)"),
+    (good.replace("한빛미디어", ""), "Row 2 (Subsidiaries)"),
+  )
+  var screen = Screen(telecom())
+  screen.press("2")
+  screen.preview(bad)
+  expect screen.shows("it has 1 problem") and screen.shows(problem)
+  screen.press("\r")
+  expect screen.app.revision == 0
+  screen.preview(good)
+  screen.press("\r")
+  expect screen.shows("Short 2") and screen.shows("1 purchase unmatched (see P10)")
+}
+
+test "a file's name can be corrected, and sheet 3 takes no file" {
+  var screen = Screen(sample())
+  screen.files["in.csv"] = scan_file(["OS,,,,1"])
+  screen.press("3i")
+  expect screen.shows("This sheet is calculated") and screen.app.pending_import is none
+  screen.press("1iin.cs\r")
+  expect screen.shows("no such file")
+  screen.press("v \r")
+  expect screen.shows("I3 OS: added with 1")
+}
+
+test "a long preview or list of problems scrolls, and cuts no line short" {
+  (count, summary, ending) =
+    each(("7", "Shortfall: 2 → 422", "with 7"), ("x", "60 problems", "1,000,000,000."))
+  name = "아주 긴 제품 이름 ".repeat(9)
+  lines = List.filled_by(60, at => "{name}{at},,,,{count}")
+  var screen = Screen(sample())
+  screen.preview(scan_file([lines.join("\n")]))
+  last = if count == "x" { "Row 61 " } else { "I62 " }
+  expect screen.shows(summary) and screen.shows(ending) and not screen.shows(last)
+  screen.press(each("\x1b[F".repeat(1), "\x1b[6~".repeat(20), down.repeat(200)))
+  expect screen.shows(summary) and screen.shows(last)
+}
+
 test "? lists the keys" {
   var screen = Screen(sample())
   screen.press("?d")
+  expect screen.shows("i import a .csv file")
   expect screen.shows("set the audit date") and screen.app.coverage.audit == sample()
   screen.press("\x1b")
   expect not screen.shows("set the audit date")
@@ -432,7 +552,7 @@ const any_keys: List<Text> = [
   "1", "2", "3", "a", "c", "d", "[", "]", "s", "S", "t", "n", "p", "x", "u", "r", "?", "\r", "\t",
   "\x1b", "\x7f", "\x1b[A", "\x1b[B", "\x1b[C", "\x1b[D", "\x1b[F", "\x1b[<0;13;6M",
   "\x1b[<0;22;2M", "\x1b[200~한\n글\x1b[201~", "\r2\r", "\rDB\r", "p\r1\r", "3p1\r", "t20270108\r",
-  "\x1b[C\x1b[C\x1b[C\x1b[C",
+  "\x1b[C\x1b[C\x1b[C\x1b[C", "i", "iI\r", "iP\r", "1iI\r\r", "2iP\r\r",
 ]
 
 type Choices = List<u8> where it.size <= 40
@@ -446,6 +566,8 @@ test "any keys on any screen leave an audit that can be saved, and undone to the
   set_time_limit(120s)
   original = world.each_density().to_audit()
   var screen = Screen(original, (columns % 120 + 1, rows % 40 + 1))
+  screen.files["I"] = scan_file(["SQL Server,Std,Big Sur,본사,2"])
+  screen.files["P"] = purchase_file(["PO,SQL Server,*,*,*,,,2"])
   for choice in choices {
     screen.press(any_keys[choice % any_keys.size])
     audit = screen.app.coverage.audit

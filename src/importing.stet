@@ -1,0 +1,36 @@
+// Importing a spreadsheet's file into the sheet that's showing.
+part of app
+
+// The auditor types the file's name, and then sees its preview. Both are dialogs, so the audit
+// can't change in between.
+pub data Import { file_name: Text = "", preview: Frozen<Preview>? = none }
+
+pub fn App.start_import(edit self) {
+  if @sheet is :allocation { return @warn(calculated_sheet) }
+  @pending_import = Import {}
+}
+
+pub fn App.preview_import(edit self, file_name: Str, bytes: [u8]) {
+  @pending_import = none
+  shown = match @sheet {
+    :installations => preview.of_scan(@coverage.value, bytes)
+    :purchases => preview.of_purchases(@coverage.value, bytes)
+    :allocation => return @warn(calculated_sheet)
+  }
+
+  if shown.audit == @coverage.audit {
+    return @tell("Nothing would change: the sheet already agrees with {file_name}.")
+  }
+
+  @pending_import = Import { file_name, preview: Frozen.of(shown) }
+}
+
+// If the file was refused, this just closes its list of problems.
+pub fn App.apply_import(edit self) {
+  pending = @pending_import.take() else return
+  audit = pending.preview?.audit else return
+  @change_to(audit)
+  @tell("Imported {pending.file_name}. Press u to undo.")
+}
+
+pub fn App.cancel_import(edit self) { @pending_import = none }
