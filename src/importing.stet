@@ -11,6 +11,8 @@ pub fn App.start_import(edit self) {
 }
 
 pub fn App.preview_import(edit self, file_name: Str, bytes: [u8]) {
+  claim @coverage.audit == old @coverage.audit
+
   @pending_import = none
   shown = match @sheet {
     :installations => preview.of_scan(@coverage.value, bytes)
@@ -27,10 +29,16 @@ pub fn App.preview_import(edit self, file_name: Str, bytes: [u8]) {
 
 // If the file was refused, this just closes its list of problems.
 pub fn App.apply_import(edit self) {
+  claim @coverage.audit == ((old @pending_import)?.preview?.audit else old @coverage.audit)
+
   pending = @pending_import.take() else return
   audit = pending.preview?.audit else return
   @change_to(audit)
   @tell("Imported {pending.file_name}. Press u to undo.")
 }
 
-pub fn App.cancel_import(edit self) { @pending_import = none }
+pub fn App.cancel_import(edit self) {
+  claim @coverage.audit == old @coverage.audit
+
+  @pending_import = none
+}

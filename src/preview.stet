@@ -18,6 +18,11 @@ pub data Preview {
 }
 
 pub fn of_scan(coverage: Coverage, bytes: [u8]) -> Preview {
+  claim (result.audit is none) == (spreadsheet.read_scan failed _)
+  claim every spreadsheet.read_scan(_) returned scan {
+    result.audit == merge.installations(coverage.audit, scan.rows)
+  }
+
   scan = spreadsheet.read_scan(bytes) catch bad { return refused(bad) }
   audit = merge.installations(coverage.audit, scan.rows)
   rows = coverage.audit.installations
@@ -38,6 +43,11 @@ pub fn of_scan(coverage: Coverage, bytes: [u8]) -> Preview {
 }
 
 pub fn of_purchases(coverage: Coverage, bytes: [u8]) -> Preview {
+  claim (result.audit is none) == (spreadsheet.read_purchases failed _)
+  claim every spreadsheet.read_purchases(_) returned lines {
+    result.audit == merge.purchases(coverage.audit, lines)
+  }
+
   lines = spreadsheet.read_purchases(bytes) catch bad { return refused(bad) }
   audit = merge.purchases(coverage.audit, lines)
   rows = coverage.audit.purchases

@@ -48,6 +48,15 @@ pub fn read_scan(bytes: [u8]) -> Scan {
 data Total { row: Installation, first_row_number: Int }
 
 fn add_up(edit totals: Map<InstallationKey, Total>, line: Installation, row_number: Int) {
+  // A line that's accepted adds its count to one total, and leaves the others alone.
+  claim if succeeds {
+    every other: InstallationKey {
+      (totals.get(other)?.row.count else 0)
+        == ((old totals).get(other)?.row.count else 0)
+          + (if other == installation_key(line) { line.count } else { 0 })
+    }
+  }
+
   key = installation_key(line)
   if edit totals.get(key) is some(total) {
     total.row.count = Count.of(total.row.count + line.count) else cells.refuse(
