@@ -1,8 +1,9 @@
 # Software License Coverage Table
 
-A full-screen table for auditors. You enter purchases and installation counts, and it covers as many
-installations as the licenses' terms allow, moving flexible licenses aside where that helps. Select
-a shortage to see the group that competes for too few licenses, and export the result as evidence.
+A full-screen table for auditors. You enter or import purchases and installation counts, and it
+covers as many installations as the licenses' terms allow, moving flexible licenses aside where that
+helps. Select a shortage to see the group that competes for too few licenses, and export the result
+as evidence.
 
     stet build -o tmp/license-table
     cp examples/telecom.json tmp/audit.json
@@ -41,6 +42,7 @@ Competing installations
 | `n` | Go to the next shortage |
 | Tab | Enlarge and scroll the explanation, or go back |
 | `p` | Pin some of a purchase's licenses to this installation |
+| `i` | Import a .csv file from the working folder into sheet 1 or 2 |
 | `x` | Export `evidence-DATE.csv` to the working folder |
 | `u` `r` | Undo or redo |
 | `?`, `q` | List the keys, or quit |
@@ -89,6 +91,41 @@ The warnings line says "2 purchases unmatched (see P1)", each one's explanation 
 the evidence's summary lists their ids. A range or a term of `*` is never unmatched. It's only a
 warning, and changes no figure.
 
+## Importing from a spreadsheet
+
+Save the spreadsheet as "CSV UTF-8" in the working folder. Say that this is `scan.csv`:
+
+    Host,Subsidiary,Product,Edition,Release
+    db1,한빛모바일,SQL Server,Standard,2016
+    db2,한빛모바일,SQL Server,Standard,2016
+    db3,한빛모바일,SQL Server,Standard,2016 SP2
+
+On sheet 1, press `i`, type `scan.csv` and press Enter to see a preview:
+
+    Shortfall: 18 → 8
+    Suspended pins: 0 → 0
+    Rows: 1 changed, 1 added
+    There's no Count column, so each line counts as one installation.
+
+    I2 SQL Server Standard 2016 at 한빛모바일: 25 → 2
+    I12 SQL Server Standard 2016 SP2 at 한빛모바일: added with 1
+
+Esc cancels. Enter applies it as one change, which `u` undoes.
+
+The first line names each of the sheet's editable columns, in any order, and other columns are
+ignored. Only a scan may leave out Count. Cells are read as if typed, without a leading `'`, but
+Product and Reference can't be blank, and an installation such as `Big Sur` is imported and pointed
+out as unclear. Any bad line refuses the whole file, and is listed by its row number.
+
+| Sheet | Rows match by | Lines that match each other | The file speaks for each of its |
+|-|-|-|-|
+| 1 | product, edition, release, subsidiary | add up | pairs of product and subsidiary |
+| 2 | reference, product, editions | are refused | pairs of reference and product |
+
+A row that matches takes the file's count, and a purchase its releases, subsidiaries and dates too.
+If several match, that's the one with the lowest id. **Every other row that the file speaks for drops
+to 0.** What matches no row is added at the end. No row or pin is deleted.
+
 ## How sure it is
 
 **Checked on every calculation, by checks that are proved.** The maximum flow itself isn't proved.
@@ -120,6 +157,13 @@ shown. It's proved of any answer that passes that:
   they were read. Its status is then never "valid", and no other purchase's is "unmatched". Which
   names are given, the warnings line, the evidence's line, and that the same purchases are unmatched
   in any order of the rows, are only tested.
+- After an import, the counts for each pair that the file speaks for add up to the file's, and every
+  other row is as it was. Each row keeps its id and its place, and the pins, the other sheet and the
+  audit date don't change. This starts from the lines as they were read and added up, which is only
+  tested. So are which row a line matches, the terms that a purchase takes, what the preview says,
+  that a second import changes nothing, and that the order of the lines doesn't change the shortfall.
+- Previewing or canceling an import doesn't change the audit, and nor does Enter on a refused file.
+  Which files are refused, and which key does what, are only tested.
 - The functions that move and sort rows change nothing but their order, and a new row gets an id
   that no other has.
 - Undo brings back the audit as it was before the last change, redo reverses that, and a new change
@@ -142,3 +186,6 @@ tests, which include a power cut, a failing disk and two auditors on one file.
 Every edit recalculates the whole audit. That takes about half a second for 5,000 purchases and
 5,000 installation rows over 200 products, and six seconds for 20,000 of each. Rows that all compete
 for one product cost more: a second for 2,000 of each, and several seconds and 650 MB for 5,000.
+
+A scan of 200,000 lines reaches its preview in about a second if it adds 2,000 rows, 5 seconds if it
+adds 50,000, and a minute and a half if every line is a new row.
