@@ -2,9 +2,9 @@
 
 ## Open questions about the spec
 
-- **Should an import match `10 22H2` with `10 22 H2`, or `15 SP0` with `15 SP`?** A term that names one
-  permits the other, but only the first is an update, which a license for 10 or 15 covers. If they
-  added up to one row, the line that came first would decide the shortfall. So here they're two rows.
+- **Should a pin give way to a license that lasts longer?** The ticket says that an installation never
+  takes a license while one that lasts longer lies unused, but rule 3 keeps my pins. So here a pin
+  stands and counts in its purchase's Used figure, and the turns hand out what's left.
 
 ## Rules that must always hold
 
@@ -26,6 +26,11 @@
     shortfall.
 13. A refused or canceled import changes nothing. No import deletes a row or a pin, or changes the
     file that it reads.
+14. Apart from my pins, the purchases that never expire cover as many installations as they can, then
+    those with the latest expiry cover as many of the rest as they can, and so on to the soonest.
+15. Unless I've pinned it, an installation doesn't take a license while one that lasts longer, and
+    that allows it on the audit date, lies unused.
+16. A purchase's Used figure is the same in any order of the rows.
 
 ## Other rules
 
@@ -60,6 +65,8 @@
 - A purchase that's both unclear and unmatched has the status "unclear terms", but is in both
   warnings and on both of the evidence's lines.
 - A license counts on the day that it expires.
+- How purchases with the same expiry share their turn is arbitrary, and needn't be even. It depends on
+  the rows' ids, and not on their order. A pin can settle it.
 - A count is from 0 to 1,000,000,000.
 - A new or copied row has a count of 0. A new purchase starts with `*` for each term.
 - A new row's id is the next after the highest, or the lowest free one if that's 4294967295.
@@ -90,3 +97,4 @@
   imported like any other.
 - In an import, an edition that's listed twice counts once, and editions of `*` match only `*`. A
   purchase takes the file's releases and subsidiaries even if only their spelling differs.
+- An import keeps `10 22H2` and `10 22 H2` as two rows, and likewise `15 SP0` and `15 SP`.
