@@ -41,6 +41,13 @@ pub fn Purchase.blank() -> Purchase {
   }
 }
 
+// The number of a license's last day, which is the highest of all if it never expires.
+pub type Lifetime = i32
+
+pub fn Purchase.lifetime(self) -> Lifetime {
+  if @expires is some(last_day) { i32(last_day.day_number()) } else { i32.max_value() }
+}
+
 // A cell refuses a term that would be misread, but a file may have one.
 pub fn Purchase.has_clear_terms(self) -> Bool {
   @editions.is_clear() and @releases.is_clear() and @subsidiaries.is_clear()

@@ -127,6 +127,7 @@ test "a reader who has only the evidence finds what the model does" (drawn: Worl
 
   expect pins.all(one => pairs.has((one.0, one.1)))
   expect (unused + short).all(left => left >= 0) and short.sum() == shortfall
+  expect world.outcomes_by_turns().has(unused)
 
   rest = world.after_pins()
   var labels = List<Text>.filled(short.size, "")

@@ -5,6 +5,7 @@ import time { Date }
 import ./audit { Assignment, Audit, Installation, Purchase }
 import ./certificate { Cut }
 import ./tally { Tally }
+import ./turns { Holdings, Offer }
 
 const source = 0
 const sink = 1
@@ -72,13 +73,26 @@ pub fn assign(audit: Audit, pinned: Tally) -> (List<Assignment>, Cut) {
     else panic("every edge joins two of the nodes")
   flow = network.max_flow(source, sink, capacities)
 
-  var assignments = List<Assignment>()
+  var offers = purchases.map(row => Offer {
+    lifetime: row.lifetime(),
+    unused: row.count - pinned.used(row.id),
+    options: [],
+  })
+
+  var holdings = Holdings()
   for edge, (from, to) in edges[..pair_count] {
-    if flow.edge_flows[edge] == 0 { continue }
+    (p, i, count) = (to - first_purchase, from - first_installation, flow.edge_flows[edge])
+    offers[p].options.push(i)
+    offers[p].unused -= count
+    if count > 0 { holdings[(p, i)] = count }
+  }
+
+  var assignments = List<Assignment>()
+  for (p, i), count in turns.take_turns(offers, installations.size, holdings) {
     assignments.push(Assignment {
-      purchase: purchases[to - first_purchase].id,
-      installation: installations[from - first_installation].id,
-      count: flow.edge_flows[edge],
+      purchase: purchases[p].id,
+      installation: installations[i].id,
+      count,
     })
   }
 

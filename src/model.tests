@@ -88,11 +88,12 @@ pub data World { purchases: Purchases, installations: Installations, pins: Pins,
 // them, where rows compete and pins hold.
 pub fn World.each_density(self) -> World {
   var world = copy self
-  level = each(0..3)
+  level = each(0..4)
   if level == 0 { return world }
   for edit row in world.purchases {
     (row.product, row.first_day, row.companies) = (:db, none, [])
-    if level == 2 { (row.releases, row.last_day) = ([], none) }
+    if level >= 2 { row.releases = [] }
+    if level == 3 { row.last_day = none }
   }
 
   for edit row in world.installations {
@@ -213,9 +214,9 @@ pub fn World.least_shortfall(self) -> Int {
   rest.installations.sum(row => row.count) - rest.most_covered()
 }
 
-// Tries every way to give each installation one license or none, without regard to pins.
-fn World.most_covered(self) -> Int {
-  // Each is the number of licenses that every purchase has left, after some choice so far.
+// Tries every way to give each installation one license or none, without regard to pins. Each
+// outcome is the number of licenses that every purchase has left.
+fn World.outcomes(self) -> List<List<Int>> {
   var outcomes = Set.of([@purchases.map(row => Int(row.count))])
   for installation in @installations {
     for _ in 0..installation.count {
@@ -230,8 +231,28 @@ fn World.most_covered(self) -> Int {
     }
   }
 
-  fewest_left = outcomes.keys().map(left => left.sum()).min() else panic("there's an outcome")
+  outcomes.keys()
+}
+
+fn World.most_covered(self) -> Int {
+  fewest_left = @outcomes().map(left => left.sum()).min() else panic("there's an outcome")
   @purchases.sum(row => row.count) - fewest_left
+}
+
+// Returns the outcomes in which each turn covers as many as it can, once the pins have theirs.
+pub fn World.outcomes_by_turns(self) -> List<List<Int>> {
+  var outcomes = @after_pins().outcomes()
+  turns: List<Day?> = [none, 8, 7, 6]
+  for last_day in turns {
+    fewest_left = outcomes.map(left => @left_in_turn(left, last_day)).min()
+    outcomes.retain(left => @left_in_turn(left, last_day) == fewest_left)
+  }
+
+  outcomes
+}
+
+fn World.left_in_turn(self, left: [Int], last_day: Day?) -> Int {
+  List.filled_by(left.size, p => if @purchases[p].last_day == last_day { left[p] } else { 0 }).sum()
 }
 
 // Returns each name that makes the purchase unmatched, such as "edition Web".
