@@ -5,7 +5,10 @@ import ./audit { Assignment, Audit, InstallationId, PurchaseId }
 import ./certificate { Cut }
 import ./flow
 import ./pins
-import ./rules { covered, holding_pins, is_best, is_lawful, total, used }
+import ./rules {
+  covered, goes_by_expiry, holding_pins, is_best, is_lawful, leaves_none_idle, total, used,
+}
+import ./spares { show_best_order }
 import ./tally { Tally }
 
 pub type Allocation {
@@ -28,15 +31,18 @@ pub fn allocate(audit: Audit) -> Allocation {
   claim result.pinned == holding_pins(audit)
   claim is_lawful(audit, result.pinned + result.assigned)
   claim is_best(audit, result.pinned, result.assigned)
+  claim goes_by_expiry(audit, result.pinned, result.assigned)
+  claim leaves_none_idle(audit, result.pinned, result.assigned)
   claim certificate.is_closed(audit, result.cut)
   claim result.shortfall
     == audit.installations.sum(row => row.count) - total(result.pinned + result.assigned)
 
   pinned = pins.in_force(audit)
-  (assigned, cut) = flow.assign(audit, Tally(pinned))
+  (assigned, cut, reach) = flow.assign(audit, Tally(pinned))
   assignments = pinned + assigned
   if not certificate.obeys_terms(audit, assignments) { panic("the flow broke a license's terms") }
   if not certificate.meets_limit(audit, pinned, assigned, cut) { panic("the flow isn't a maximum") }
+  if not show_best_order(audit, pinned, assigned, reach) { panic("a license was used out of turn") }
 
   tally = Tally(assignments)
   Allocation {

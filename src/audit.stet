@@ -44,9 +44,11 @@ pub fn Purchase.blank() -> Purchase {
 // The number of a license's last day, which is the highest of all if it never expires.
 pub type Lifetime = i32
 
-pub fn Purchase.lifetime(self) -> Lifetime {
-  if @expires is some(last_day) { i32(last_day.day_number()) } else { i32.max_value() }
+pub fn lifetime_of(expires: Date?) -> Lifetime {
+  if expires is some(last_day) { i32(last_day.day_number()) } else { i32.max_value() }
 }
+
+pub fn Purchase.lifetime(self) -> Lifetime { lifetime_of(@expires) }
 
 // A cell refuses a term that would be misread, but a file may have one.
 pub fn Purchase.has_clear_terms(self) -> Bool {

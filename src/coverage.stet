@@ -4,7 +4,10 @@ import ./allocation { Allocation, allocate }
 import ./audit { Assignment, Audit, Installation, InstallationId, Purchase, PurchaseId }
 import ./links { Link, add_up_to, joins, licenses_from, licenses_on }
 import ./pins { Suspended }
-import ./rules { between, holding_pins, is_allowed, is_best, is_lawful, pin_holds }
+import ./rules {
+  between, goes_by_expiry, holding_pins, is_allowed, is_best, is_lawful, leaves_none_idle,
+  pin_holds,
+}
 import ./shortages { Group, accounts_for, has_positions, is_true_of, left_short }
 import ./unmatched { Mismatch, is_unmatched }
 
@@ -28,6 +31,8 @@ pub type Coverage {
   claim @allocation.pinned == holding_pins(@audit)
   claim is_lawful(@audit, @allocation.pinned + @allocation.assigned)
   claim is_best(@audit, @allocation.pinned, @allocation.assigned)
+  claim goes_by_expiry(@audit, @allocation.pinned, @allocation.assigned)
+  claim leaves_none_idle(@audit, @allocation.pinned, @allocation.assigned)
   claim @allocation.shortfall
     == @audit.installations.sum(row => row.count) - @allocation.tally.total
   claim @suspended.map(one => one.pin) == @audit.pins.filter(pin => not pin_holds(@audit, pin))

@@ -4,6 +4,7 @@ import graph
 import time { Date }
 import ./audit { Assignment, Audit, Installation, Purchase }
 import ./certificate { Cut }
+import ./spares { Spares }
 import ./tally { Tally }
 import ./turns { Holdings, Offer }
 
@@ -41,7 +42,7 @@ fn find_options(installations: [Installation], purchases: [Purchase], date: Date
 // Assigns the licenses that aren't pinned to the installations that aren't. The cut is the
 // smallest that limits the flow, so its installations are those that some best allocation leaves
 // short.
-pub fn assign(audit: Audit, pinned: Tally) -> (List<Assignment>, Cut) {
+pub fn assign(audit: Audit, pinned: Tally) -> (List<Assignment>, Cut, Spares) {
   // Where several allocations are equally good, the order of the edges picks one. Going by id means
   // that moving a row doesn't move a shortage to another row.
   installations = audit.installations.sorted_by(row => row.id)
@@ -87,8 +88,9 @@ pub fn assign(audit: Audit, pinned: Tally) -> (List<Assignment>, Cut) {
     if count > 0 { holdings[(p, i)] = count }
   }
 
+  outcome = turns.take_turns(offers, installations.size, holdings)
   var assignments = List<Assignment>()
-  for (p, i), count in turns.take_turns(offers, installations.size, holdings) {
+  for (p, i), count in outcome.holdings {
     assignments.push(Assignment {
       purchase: purchases[p].id,
       installation: installations[i].id,
@@ -98,14 +100,16 @@ pub fn assign(audit: Audit, pinned: Tally) -> (List<Assignment>, Cut) {
 
   assignments.sort_by(one => (one.installation, one.purchase))
 
-  var cut = Cut { installations: Set(), purchases: Set() }
+  var cut = Cut { installations: Set(), purchases: Set() }, spares = Spares {}
   for i, row in installations {
     if flow.is_source_side[first_installation + i] { cut.installations.add(row.id) }
+    if outcome.spares[purchases.size + i] is some(spare) { spares.installations[row.id] = spare }
   }
 
   for p, row in purchases {
     if flow.is_source_side[first_purchase + p] { cut.purchases.add(row.id) }
+    if outcome.spares[p] is some(spare) { spares.purchases[row.id] = spare }
   }
 
-  (assignments, cut)
+  (assignments, cut, spares)
 }

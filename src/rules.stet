@@ -1,4 +1,5 @@
 // What the spec asks of an allocation, in terms that only claims use.
+import time { Date }
 import ./audit { Assignment, Audit, InstallationId, PurchaseId, allows }
 
 pub spec fn total(assignments: [Assignment]) -> Int { assignments.sum(one => one.count) }
@@ -45,6 +46,51 @@ pub spec fn is_lawful(audit: Audit, assignments: [Assignment]) -> Bool {
 pub spec fn is_best(audit: Audit, pinned: [Assignment], assigned: [Assignment]) -> Bool {
   every other: List<Assignment> {
     if is_lawful(audit, pinned + other) { total(other) <= total(assigned) }
+  }
+}
+
+// Compares two expiries. None means never, which is the latest.
+pub spec fn is_later(a: Date?, b: Date?) -> Bool {
+  b is some(sooner) and if a is some(later) { sooner < later } else { true }
+}
+
+// How many licenses are used of the purchases that last at least until this expiry.
+pub spec fn used_through(audit: Audit, assignments: [Assignment], expiry: Date?) -> Int {
+  audit.purchases.sum(row => if is_later(expiry, row.expires) {
+    0
+  } else {
+    used(assignments, row.id)
+  })
+}
+
+// By the end of each expiry's turn, as many are covered as the purchases so far could cover in any
+// lawful way, apart from the pins.
+pub spec fn goes_by_expiry(audit: Audit, pinned: [Assignment], assigned: [Assignment]) -> Bool {
+  every expiry: Date? {
+    every other: List<Assignment> {
+      if is_lawful(audit, pinned + other) {
+        used_through(audit, other, expiry) <= used_through(audit, assigned, expiry)
+      }
+    }
+  }
+}
+
+// Unless it's pinned, no installation takes a license while one that lasts longer, and allows it,
+// lies unused.
+pub spec fn leaves_none_idle(audit: Audit, pinned: [Assignment], assigned: [Assignment]) -> Bool {
+  every one in assigned {
+    every taken in audit.purchases {
+      every installation in audit.installations {
+        every better in audit.purchases {
+          if taken.id == one.purchase
+              and installation.id == one.installation
+              and is_later(better.expires, taken.expires)
+              and allows(better, installation, audit.date) {
+            used(pinned + assigned, better.id) == better.count
+          }
+        }
+      }
+    }
   }
 }
 

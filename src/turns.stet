@@ -21,9 +21,12 @@ type Node {
   level: Size,
   // How many successors are known not to lead one level down.
   tried: Size = 0,
-  // No path from here can end at all, in this turn or a later one.
-  is_settled: Bool = false,
+  // The lifetime of the first purchase that led here and found no path. No later turn could either.
+  spare: Lifetime? = none,
 }
+
+// The spares are each purchase's and then each installation's, as spares.stet describes them.
+pub data Outcome { holdings: Holdings, spares: List<Lifetime?> }
 
 type Exchange {
   // The purchases, and then the installations.
@@ -41,12 +44,12 @@ pub fn take_turns(
   take offers: List<Offer>,
   installation_count: Size,
   take holdings: Holdings,
-) -> Holdings {
+) -> Outcome {
   var turns = List.filled_by(offers.size, p => Size(p))
   turns.sort_by_int(p => -offers[p].lifetime)
   var exchange = Exchange(offers, installation_count, holdings)
   for p in turns { exchange.take_turn(p) }
-  exchange.holdings
+  Outcome { holdings: exchange.holdings, spares: exchange.nodes.map(node => node.spare) }
 }
 
 fn Exchange.new(
@@ -72,7 +75,7 @@ fn Exchange.new(
 }
 
 fn Exchange.take_turn(edit self, purchase: Size) {
-  while @unused[purchase] > 0 and not @nodes[purchase].is_settled {
+  while @unused[purchase] > 0 and @nodes[purchase].spare is none {
     if @find_path(purchase) is some(path) { @move_along(path) } else { @settle(purchase) }
   }
 }
@@ -99,7 +102,7 @@ fn Exchange.find_path(edit self, start: Size) -> List<Size>? {
 fn Exchange.step_down(edit self, from: Size) -> Size? {
   node = @nodes[from]
   skipped = try node.successors[node.tried..].find_where(to => {
-    @nodes[to].level + 1 == node.level and not @nodes[to].is_settled
+    @nodes[to].level + 1 == node.level and @nodes[to].spare is none
   })
 
   edit found = @nodes[from]
@@ -142,11 +145,11 @@ fn Exchange.move_along(edit self, path: [Size]) {
 // The purchase has found no path, so nor would any node that it leads to.
 fn Exchange.settle(edit self, purchase: Size) {
   var waiting: List<Size> = [purchase]
-  @nodes[purchase].is_settled = true
+  @nodes[purchase].spare = @lifetimes[purchase]
   while waiting.pop() is some(from) {
     @level_sizes[@nodes[from].level] -= 1
-    for to in @nodes[from].successors.filter(to => not @nodes[to].is_settled) {
-      @nodes[to].is_settled = true
+    for to in @nodes[from].successors.filter(to => @nodes[to].spare is none) {
+      @nodes[to].spare = @lifetimes[purchase]
       waiting.push(to)
     }
   }
