@@ -1,8 +1,11 @@
 // Assigns licenses by a maximum flow, which runs from a source to the installations, on to the
-// purchases that allow them, and from those to a sink.
+// purchases that allow them, and from those to a sink. That settles how many of each row are
+// covered, and then the purchases take turns to settle which licenses cover them.
+part proofs/by_id
+
 import graph
 import time { Date }
-import ./audit { Assignment, Audit, Installation, Purchase }
+import ./audit { Assignment, Audit, Count, Installation, Purchase }
 import ./certificate { Cut }
 import ./spares { Spares }
 import ./tally { Tally }
@@ -44,13 +47,37 @@ fn find_options(installations: [Installation], purchases: [Purchase], date: Date
 // short.
 pub fn assign(audit: Audit, pinned: Tally) -> (List<Assignment>, Cut, Spares) {
   // Where several allocations are equally good, the order of the edges picks one. Going by id means
-  // that moving a row doesn't move a shortage to another row.
-  installations = audit.installations.sorted_by(row => row.id)
-  purchases = audit.purchases.sorted_by(row => row.id)
+  // that moving a row doesn't move a shortage to another row, or change a Used figure.
+  assign_in_order(
+    unpinned_installations(installations_by_id(audit), pinned),
+    unpinned_purchases(purchases_by_id(audit), pinned),
+    audit.date,
+  )
+}
+
+fn installations_by_id(audit: Audit) -> List<Installation> {
+  audit.installations.sorted_by(row => row.id)
+}
+
+fn purchases_by_id(audit: Audit) -> List<Purchase> { audit.purchases.sorted_by(row => row.id) }
+
+fn unpinned_installations(rows: [Installation], pinned: Tally) -> List<Installation> {
+  rows.map(row => Installation { ..row, count: Count(row.count - pinned.covered(row.id)) })
+}
+
+fn unpinned_purchases(rows: [Purchase], pinned: Tally) -> List<Purchase> {
+  rows.map(row => Purchase { ..row, count: Count(row.count - pinned.used(row.id)) })
+}
+
+fn assign_in_order(
+  installations: [Installation],
+  purchases: [Purchase],
+  date: Date,
+) -> (List<Assignment>, Cut, Spares) {
   first_installation = 2
   first_purchase = first_installation + installations.size
 
-  options = find_options(installations, purchases, audit.date)
+  options = find_options(installations, purchases, date)
   var edges = List<(Int, Int)>()
   for option in options {
     from = first_installation + option.installation
@@ -60,25 +87,21 @@ pub fn assign(audit: Audit, pinned: Tally) -> (List<Assignment>, Cut, Spares) {
   pair_count = edges.size
   var capacities = List.filled(pair_count, unlimited)
   for option in options {
-    row = installations[option.installation]
     edges.push((source, first_installation + option.installation))
-    capacities.push(u32(row.count - pinned.covered(row.id)))
+    capacities.push(u32(installations[option.installation].count))
   }
 
   for p, row in purchases {
     edges.push((first_purchase + p, sink))
-    capacities.push(u32(row.count - pinned.used(row.id)))
+    capacities.push(u32(row.count))
   }
 
   network = graph.Network.from_edges(first_purchase + purchases.size, edges)
     else panic("every edge joins two of the nodes")
   flow = network.max_flow(source, sink, capacities)
 
-  var offers = purchases.map(row => Offer {
-    lifetime: row.lifetime(),
-    unused: row.count - pinned.used(row.id),
-    options: [],
-  })
+  var offers =
+    purchases.map(row => Offer { lifetime: row.lifetime(), unused: row.count, options: [] })
 
   var holdings = Holdings()
   for edge, (from, to) in edges[..pair_count] {

@@ -19,6 +19,21 @@ pub proof fn order_is_ignored(a: Audit, b: Audit) {
   same_pins_hold(a, b)
 }
 
+// Nor does it change any purchase's Used figure.
+pub proof fn used_is_the_same(a: Audit, b: Audit) {
+  require audit.is_reordering(a, b)
+  claim if allocate(a) returns first and allocate(b) returns second {
+    every id: PurchaseId { first.tally.used(id) == second.tally.used(id) }
+  }
+
+  same_pins_hold(a, b)
+  same_totals(holding_pins(a), holding_pins(b))
+  if allocate(a) returns first and allocate(b) returns second {
+    flow.order_is_ignored(a, b, Tally(first.pinned), Tally(second.pinned))
+    prove first.assigned == second.assigned
+  }
+}
+
 proof fn same_pairs_allowed(a: Audit, b: Audit) {
   require audit.is_reordering(a, b)
   claim every one: Assignment { rules.is_allowed(a, one) == rules.is_allowed(b, one) }
