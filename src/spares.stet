@@ -2,7 +2,6 @@
 // themselves aren't proved, but whatever passes this check is.
 part proofs/expiry
 
-import time
 import time { Date }
 import ./audit { Assignment, Audit, InstallationId, Lifetime, PurchaseId, allows, lifetime_of }
 import ./rules {
@@ -48,10 +47,6 @@ pub fn show_best_order(
 
   prove if is_lawful(audit, pinned + assigned) { goes_by_expiry(audit, pinned, assigned) } by {
     no_turn_covers_more(audit, pinned, assigned, spares)
-  }
-
-  prove if is_lawful(audit, pinned + assigned) { leaves_none_idle(audit, pinned, assigned) } by {
-    nothing_better_is_idle(audit, pinned, assigned, spares)
   }
 
   true

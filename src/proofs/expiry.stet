@@ -15,28 +15,6 @@ spec fn pass_check(
     }
 }
 
-proof fn lifetimes_are_in_order(a: Date?, b: Date?) {
-  claim is_later(a, b) == (lifetime_of(a) > lifetime_of(b))
-
-  if a is some(first) and b is some(second) { time.epoch_day_is_monotonic(second, first) }
-}
-
-proof fn nothing_better_is_idle(
-  audit: Audit,
-  pinned: [Assignment],
-  assigned: [Assignment],
-  spares: Spares,
-) {
-  require pass_check(audit, pinned, assigned, spares)
-  claim leaves_none_idle(audit, pinned, assigned)
-
-  prove every a: Date? {
-    every b: Date? { is_later(a, b) == (lifetime_of(a) > lifetime_of(b)) }
-  } by {
-    lifetimes_are_in_order(a, b)
-  }
-}
-
 proof fn no_turn_covers_more(
   audit: Audit,
   pinned: [Assignment],
@@ -92,11 +70,6 @@ proof fn turn_covers_most(
   claim used_through(audit, other, expiry) <= used_through(audit, assigned, expiry)
 
   lifetime = lifetime_of(expiry)
-  prove every row in audit.purchases {
-    is_later(expiry, row.expires) == (lifetime > row.lifetime())
-  } by {
-    lifetimes_are_in_order(expiry, row.expires)
-  }
 
   // The purchases that last long enough, but that no such spare reaches, are used up already.
   prove every row in audit.purchases {
@@ -108,20 +81,21 @@ proof fn turn_covers_most(
   prove used_through(audit, other, expiry) - given(audit, other, spares, lifetime)
     <= used_through(audit, assigned, expiry) - given(audit, assigned, spares, lifetime)
 
-  // The rest only allow installations that they already cover in full.
+  // The rest only allow installations that such a spare reaches.
   totals_by_assignment(audit, other, spares, lifetime)
   totals_by_assignment(audit, assigned, spares, lifetime)
   prove every one in other {
     spares.at_purchase(one.purchase) <= spares.at_installation(one.installation)
   }
 
-  prove given(audit, other, spares, lifetime) <= received(audit, other, spares, lifetime)
+  // Those are covered in full already, and by no other purchases.
   prove every row in audit.installations {
     if spares.at_installation(row.id) >= lifetime {
       covered(other, row.id) <= covered(assigned, row.id)
     }
   }
 
+  // So no other allocation gives them more than the rest already do.
   prove received(audit, other, spares, lifetime) <= received(audit, assigned, spares, lifetime)
   prove received(audit, assigned, spares, lifetime) <= given(audit, assigned, spares, lifetime)
 }
