@@ -78,6 +78,18 @@ an update stops there: `..8 Update 202` leaves out 8u391.
 A further number isn't an update. Releases go by their numbers, so 5.01 is 5.1, `..8` leaves out 8.4,
 and `..19c` leaves out 19.3. To permit all of release 8, write `8..8.999`.
 
+## Which licenses are used first
+
+The ones that last longest. The purchases that never expire go first, and between them cover as many
+installations as they can. Then those with the latest expiry cover as many of the rest as they can,
+and so on to the soonest. So with 120 installations, a subscription for 100 and 80 licenses that
+never expire, the subscription's Used figure is 40.
+
+Purchases with the same expiry take their turn together, and moving or sorting rows doesn't change
+how they share it. A start date plays no part in the order, but a purchase covers nothing outside
+its dates. Pins come before all the turns, so a pinned license is used even if one that lasts longer
+isn't.
+
 ## Unmatched purchases
 
 A slip in a purchase, such as `SQL Sever` or `Standard/Enterprise`, looks like a shortage. So a
@@ -128,9 +140,9 @@ to 0.** What matches no row is added at the end. No row or pin is deleted.
 
 ## How sure it is
 
-**Checked on every calculation, by checks that are proved.** The maximum flow itself isn't proved.
-Its answer is checked before it's used, and one that failed would stop with an error and not be
-shown. It's proved of any answer that passes that:
+**Checked on every calculation, by checks that are proved.** The maximum flow and the turns aren't
+proved. Their answer is checked before it's used, and one that failed would stop with an error and
+not be shown. It's proved of any answer that passes that:
 
 - Each license covers at most one installation, and no installation is covered twice.
 - A license only covers an installation of its product whose edition, release and subsidiary it
@@ -139,7 +151,11 @@ shown. It's proved of any answer that passes that:
   order of releases, which words count as an update, and that spaces in a name don't count.
 - Apart from the pins, no rearrangement could cover more, and the total shortfall is the number
   installed less the number covered.
-- The same rows in another order have the same total shortfall.
+- Apart from the pins, the purchases that never expire cover as many as they could in any
+  rearrangement, and so do all those that last until any given day or longer. Unless it's pinned, no
+  installation takes a license while one that lasts longer, and allows it, lies unused.
+- The same rows, with the same ids, in another order have the same total shortfall, and each
+  purchase has the same Used figure.
 - Each shortage group needs and has the numbers that it gives, and no unpinned license outside it
   allows any of its rows, so no rearrangement could leave it less short. Every short row is in just
   one group, and the groups' shortfalls add up to the total. That a group has no more rows than it
@@ -177,15 +193,16 @@ shown. It's proved of any answer that passes that:
   or wrote, and other files are only written by a call that won't replace one. Those calls are the
   standard library's. A write by another kind of program just after that comparison can be lost.
 
-**Only tested.** That the flow always passes the checks, the cost of pins, and the figures in the
-evidence and the explanations are compared with an exhaustive search on small audits, which have
-every kind of term. The evidence is also compared with the screen, and undo and the row keys with a
-plain list. Reading cells, the sheets' other columns, the screen, the file's format and saving have
-tests, which include a power cut, a failing disk and two auditors on one file.
+**Only tested.** That the flow and the turns always pass the checks, the cost of pins, and the
+figures in the evidence and the explanations are compared with an exhaustive search on small audits,
+which have every kind of term. The evidence is also compared with the screen, and undo and the row
+keys with a plain list. Reading cells, the sheets' other columns, the screen, the file's format and
+saving have tests, which include a power cut, a failing disk and two auditors on one file.
 
 Every edit recalculates the whole audit. That takes about half a second for 5,000 purchases and
-5,000 installation rows over 200 products, and six seconds for 20,000 of each. Rows that all compete
-for one product cost more: a second for 2,000 of each, and several seconds and 650 MB for 5,000.
+5,000 installation rows over 200 products, and six seconds for 20,000 of each, even if every
+purchase has its own expiry. Rows that all compete for one product cost more: a second for 2,000 of
+each, and several seconds and 900 MB for 5,000.
 
 A scan of 200,000 lines reaches its preview in about a second if it adds 2,000 rows, 5 seconds if it
 adds 50,000, and a minute and a half if every line is a new row.
