@@ -140,9 +140,9 @@ to 0.** What matches no row is added at the end. No row or pin is deleted.
 
 ## How sure it is
 
-**Checked on every calculation, by checks that are proved.** The maximum flow and the turns aren't
-proved. Their answer is checked before it's used, and one that failed would stop with an error and
-not be shown. It's proved of any answer that passes that:
+**Checked on every calculation, by checks that are proved.** The code that assigns the licenses isn't
+proved, so its answer is checked before it's shown. If a check failed, the program would stop with an
+error. For any answer that passes, these are proved:
 
 - Each license covers at most one installation, and no installation is covered twice.
 - A license only covers an installation of its product whose edition, release and subsidiary it
@@ -151,24 +151,24 @@ not be shown. It's proved of any answer that passes that:
   order of releases, which words count as an update, and that spaces in a name don't count.
 - Apart from the pins, no rearrangement could cover more, and the total shortfall is the number
   installed less the number covered.
-- Apart from the pins, the purchases that never expire cover as many as they could in any
-  rearrangement, and so do all those that last until any given day or longer. Unless it's pinned, no
-  installation takes a license while one that lasts longer, and allows it, lies unused.
+- Apart from the pins, the licenses that last longest are used first. Pick any day: no rearrangement
+  could use more of the licenses that last until then, or more of those that never expire. So no
+  unpinned installation takes a license while one that lasts longer, and allows it, lies unused.
 - The same rows, with the same ids, in another order have the same total shortfall, and each
   purchase has the same Used figure.
-- Each shortage group needs and has the numbers that it gives, and no unpinned license outside it
-  allows any of its rows, so no rearrangement could leave it less short. Every short row is in just
-  one group, and the groups' shortfalls add up to the total. That a group has no more rows than it
-  should is only tested.
-- The allocation sheet has every license that's used and every pin. A pin there is either kept or has
+- Each shortage group's "needs" and "has" are right, leaving out what's pinned. No unpinned license
+  outside it allows any of its rows, so no rearrangement that keeps the pins could leave it less
+  short. Every short row is in just one group, and the groups' shortfalls add up to the total. That a
+  group has no more rows than it should is only tested.
+- The allocation sheet has every license that's used and every pin. A pin there either holds or has
   a note. The ids, counts and groups on the other two sheets agree with it, and a purchase is called
   expired or not started just when its dates rule it out. This stops at the cells' text: keeping
   them up to date on the screen, and writing them to the evidence, are only tested.
 
 **Proved.**
 
-- A pin is kept exactly when its terms allow it and neither of its rows has too many pinned, so if
-  all the pins can be kept, they are.
+- A pin holds exactly when the purchase's terms allow it and neither of its rows has more pinned than
+  its count. So if all the pins can hold, they do.
 - A purchase is found to be unmatched exactly when the rule above says so, starting from its names as
   they were read. Its status is then never "valid", and no other purchase's is "unmatched". Which
   names are given, the warnings line, the evidence's line, and that the same purchases are unmatched
@@ -180,22 +180,23 @@ not be shown. It's proved of any answer that passes that:
   that a second import changes nothing, and that the order of the lines doesn't change the shortfall.
 - Previewing or canceling an import doesn't change the audit, and nor does Enter on a refused file.
   Which files are refused, and which key does what, are only tested.
-- The functions that move and sort rows change nothing but their order, and a new row gets an id
-  that no other has.
+- Moving or sorting rows changes nothing but their order, and a new row gets an id that no other has.
+  That the row keys do just that, and no more, is only tested.
 - Undo brings back the audit as it was before the last change, redo reverses that, and a new change
   clears what could be redone. Going back more than one change, and the limit of 200, are only
   tested.
 - Every edit, undo and redo marks the audit as changed. That the screen then saves it at once is only
   tested.
-- When the screen closes, the audit is either the one that was opened or last saved, or else it's
-  rescued to a new file or printed. This doesn't cover a crash or a kill.
-- The audit's file is only replaced by a call that first compares it with what this program last read
-  or wrote, and other files are only written by a call that won't replace one. Those calls are the
-  standard library's. A write by another kind of program just after that comparison can be lost.
+- When the screen closes, an audit with unsaved changes is saved, or else rescued to a new file or
+  printed. This doesn't cover a crash or a kill, or something else changing or deleting the file after
+  your last save. That a saved audit opens as it was is only tested.
+- Your audit's file is only replaced after a check that it's still as this program last read or wrote
+  it, and no other file is ever replaced. This trusts the standard library's file calls. A write by
+  another kind of program just after that check can be lost.
 
-**Only tested.** That the flow and the turns always pass the checks, the cost of pins, and the
-figures in the evidence and the explanations are compared with an exhaustive search on small audits,
-which have every kind of term. The evidence is also compared with the screen, and undo and the row
+**Only tested.** That the answer always passes the checks is tested on small audits with every kind
+of term. On those, the cost of pins and the figures in the evidence and the explanations are compared
+with an exhaustive search. The evidence is also compared with the screen, and undo and the row
 keys with a plain list. Reading cells, the sheets' other columns, the screen, the file's format and
 saving have tests, which include a power cut, a failing disk and two auditors on one file.
 
