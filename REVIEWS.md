@@ -57,3 +57,77 @@ I saw each of these. Each is a stated rule or gap, or could fairly be wanted, bu
    Enter saves 4,550.
 8. **A tie's Used figures follow the order in which its lines were first imported.** With 70
    installations and two like purchases of 50, the first line gets 50 and the second 20.
+
+## 2027-01-08, at d4f0904
+
+I looked where the review above didn't, and found two bugs. One gives a wrong shortfall with no
+warning, and the other is small. I found no panic.
+
+### What I tried
+
+All of it was in the built program, through a terminal.
+
+- 240 sessions of 60 edits, row keys, pins, imports, undos and redos, beside a model of my own. After
+  each step I compared the saved file, the shortfall, each group's exact installations and the
+  unmatched purchases, and for an import the preview's totals. The only difference was bug 2.
+- Releases where two rules meet, such as a trailing `.0` with an update.
+- Pastes, clicks, the wheel and a resize in an open cell, and long terms at 80 by 24.
+- 40 references that look like formulas, numbers or terminal codes, and the evidence's purchases
+  imported back.
+- Audits edited by hand, odd file names, links and folders named `.csv`, file modes and time zones.
+- 5,000 pins, sorting and exporting 50,000 rows, and importing 20,000 purchases. Each key took under
+  a second. I also measured memory over 200 edits.
+
+### Bug 1: `10.0 22H2` isn't read as `10 22H2`, so a license covers a release that it rules out
+
+- **Input.** In a new audit, add an installation of Windows Pro `10.0 22H2` at 본사, with a count of
+  100. Add a purchase of 100 for Windows, with Releases `..10 21H2` and its other terms `*`.
+- **Right answer.** 100 short, as it is when the release is typed `10 22H2`. NOTES.md says that 8 and
+  8.0 are one release, and README.md that a term that names an update stops there. The program itself
+  takes `10.0 22H2` as an update of `10`, and `7.0 U3` as `7 U3`.
+- **What it did.** The screen and the evidence say 100 covered and 0 short, with no warning. That
+  breaks SPEC.md's rule that a license covers only what its terms allow.
+
+The same spelling also gives false shortages, and an import keeps `10 22H2` and `10.0 22H2` as two rows.
+
+| Releases | Installed | Right | What it did |
+|-|-|-|-|
+| `10 21H2..10 22H2` | `10.0 22H2` | 0 short | 100 short, with no warning |
+| `..10.0 22H2` | `10 21H2` | 0 short | 100 short, with no warning |
+| `10 22H2` | `10.0 22H2` | 0 short | 100 short, and P1 is unmatched |
+
+A half-year update also counts as newer than the next release. `10.1..` covers `10 22H2`, which is an
+update of 10. `..10.1` leaves it out, though `..10` covers it and `..10.1` covers `10 SP2`.
+
+### Bug 2: confirming a pin without changing it throws away what could be redone
+
+- **Input.** In examples/telecom.json, pin 40 of P2 to I1, and then 24 of P1 to I3. Change I3's count
+  to 30, and press `u`. On the first row of sheet 3, press `p` and Enter, which leaves that pin at 40.
+  Press `r`.
+- **Right answer.** I3 has 30 again, since nothing was changed after the undo. That's what happens if
+  the pin on I3, or a cell, is confirmed instead.
+- **What it did.** It says "There's nothing to redo", and the undone edit is gone. The next `u`
+  changes no row and no pin's count, so one step of undo is spent too.
+
+### For the owner to decide
+
+I saw each of these. Each is a stated rule, or could fairly be wanted, but could hurt.
+
+1. **Typing a name without Enter first can delete a row.** On I1, typing `Adobe` deletes I1 at the `d`
+   and saves that. The `o` clears the notice, and the example goes from 18 short to 8. Undo brings it
+   back, but only until you quit.
+2. **A reference that starts with `'` can double a purchase.** Type `'21년 계약` as P1's reference, and
+   import P1's own line with that spelling. The import drops the `'` and adds P9 with another 40, so
+   the example goes from 18 short to 6. The preview lists it as an ordinary new row.
+3. **An import can't tell apart one contract's rows for two subsidiaries.** P1 has 50 for 본사 and P2 has
+   30 for 한빛모바일, with one reference, product and editions. Importing P2's line, unchanged, would give
+   P1 those terms, drop P2 to 0 and leave 50 short, as the preview shows. A file with both is refused.
+4. **No purchase can name an edition called `Unlimited`,** since the cell refuses it. A subsidiary of
+   `Hanbit Co., Ltd.` is accepted in a purchase, but as two names, so it doesn't cover an installation
+   with that very text. It's pointed out as unmatched.
+5. **Undo takes a lot of memory on a large audit.** After 200 edits, 5,000 of each row had gone from
+   29 MB to 1.2 GB, and 50,000 installation rows from 81 MB to 4.5 GB. README.md doesn't mention it.
+6. **A private audit's copies aren't private.** If its file has mode 600, a save keeps that, but
+   `unsaved-audit.json` and the evidence get the usual 644.
+7. **At 80 by 24, Tab can hide every row.** That happens on sheet 2 of the example while a warning
+   shows. A second Tab brings them back.
