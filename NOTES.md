@@ -2,9 +2,7 @@
 
 ## Open questions about the spec
 
-- **Should a pin give way to a license that lasts longer?** The ticket says that an installation never
-  takes a license while one that lasts longer lies unused, but rule 3 keeps my pins. So here a pin
-  stands and counts in its purchase's Used figure, and the turns hand out what's left.
+None.
 
 ## Rules that must always hold
 
