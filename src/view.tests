@@ -428,6 +428,48 @@ fn Screen.preview(edit self, file: Str) {
   @press("iin.csv\r")
 }
 
+fn windows(term: Str, release: Str) -> Audit {
+  audit_of(
+    [bought(100, releases: term, product: "Windows")],
+    [installed(100, "Pro", release, product: "Windows")],
+  )
+}
+
+test "a half-year tag is an update of its release, whether it's typed or opened" {
+  (term, release, short) = each(
+    ("..10 21H2", "10.0 22H2", 100),
+    ("..10 21H2", "10 22H2", 100),
+    ("10 21H2..10 22H2", "10.0 22H2", 0),
+    ("10 22H2", "10.0 22H2", 0),
+    ("10", "10.0 22H2", 0),
+    ("10.0 22H2", "10 22H2", 0),
+    ("..10.0 22H2", "10 21H2", 0),
+    ("10.1..", "10 22H2", 100),
+    ("10 R2..", "10 22H2", 100),
+    ("..10.1", "10 22H2", 0),
+    ("..10 22H2", "10.1", 100),
+    ("..10 22H2", "10 R2", 100),
+    ("..10 21H2", "10 SP2", 0),
+    ("21H2..22H2", "22H2", 0),
+    ("..21H2", "22H2", 100),
+  )
+  var typed = Screen(windows("*", ""))
+  typed.set("P1 Releases", term)
+  typed.set("I1 Release", release)
+  expect typed.app.coverage.audit == windows(term, release)
+  for screen in [typed, Screen(Audit.from_saved(windows(term, release).to_saved()))] {
+    expect screen.shows("Short {short}") and screen.with_status("valid") == "P1"
+    expect not screen.shows("unclear") and not screen.shows("unmatched")
+  }
+}
+
+test "a scan's two spellings of a half-year release go to one row" {
+  var screen = Screen(windows("*", "10 22H2"))
+  screen.preview(scan_file(["Windows,Pro,10 22H2,본사,30", "Windows,Pro,10.0 22H2,본사,40"]))
+  screen.press("\r")
+  expect screen.ids() == "I1" and screen.shows("I1 Windows Pro 10 22H2 본사 70")
+}
+
 test "no key or click changes the audit behind an import" {
   var screen = Screen(sample())
   screen.press("idq2")
