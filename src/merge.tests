@@ -22,7 +22,7 @@ fn Drawn.installation(self) -> Installation {
   installed(
     @count,
     @spell(@kind, "|/Std|S TD/Std|std/Std|std"),
-    @spell(@kind, "|/10|10.0 RTM/10 22H2|10_22h2/10 22 H2|10.22.h2"),
+    @spell(@kind, "|/10|10.0 RTM/10 22H2|10.0_22h2/10 22 H2|10.22.h2"),
     @spell(@pair.1, "본사|본 사/|"),
     @spell(@pair.0, "DB|d b/OS|ＯＳ"),
   )

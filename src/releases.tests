@@ -204,6 +204,68 @@ test "the spellings of a release have one key, and an update has its own" {
   expect key_of("10 22H2") != key_of("10 22 H2") and key_of("15 SP0") != key_of("15 SP")
 }
 
+// The updates that can follow any release, oldest first. A space is any separator.
+table Update      | spellings: Str {
+  build           | " Build 19045, build 019045.0"
+  support         | " LTS, lts"
+  first_pack      | " SP1, sp 1.0"
+  later_pack      | " SP30, SP030"
+  update          | " Update 2, u2.0"
+  early_half_year | " 09H2, 09h2"
+  first_half      | " 22H1, 22h1"
+  second_half     | " 22H2, 22h2"
+}
+
+type Updates = List<Update> where it.size <= 3
+
+// What a release means, such as 10.1 R2 22H2 SP1. A minor number of 0 is left out.
+data Meaning { major: Reissue, minor: u8, issue: Reissue, updates: Updates }
+
+fn Meaning.base(self) -> (Int, Int, Int) { (@major, @minor, @issue) }
+
+fn Meaning.age(self) -> ((Int, Int, Int), List<Int>) {
+  (@base(), @updates.map(update => Int(update)))
+}
+
+// Each choice picks the spelling of one part.
+fn Meaning.spelled(self, choices: [u8; 8]) -> Text {
+  var text = "{pick(",0", choices[0])}{@major + 8}"
+  if @minor > 0 { text.add(".{@minor}") }
+  text.add(pick(",.0,.0.0", choices[1]))
+  if @issue > 1 {
+    text.add(pick(" R#, Release #, r#.0", choices[2]).replace("#", "{@issue}"))
+  }
+
+  text.add(pick(",, RTM, GA", choices[3]))
+  for at, update in @updates { text.add(pick(update.spellings, choices[4 + at])) }
+  text.replace(" ", pick(" ,_", choices[7]))
+}
+
+test "what a term permits goes by what the releases mean, and never by their spelling" (
+  a: Meaning,
+  b: Meaning,
+  choices: ([u8; 8], [u8; 8]),
+) {
+  // Each is also tried with more in common, so that the later parts decide.
+  named = each(
+    b,
+    Meaning { ..b, major: a.major },
+    Meaning { ..b, major: a.major, minor: a.minor },
+    Meaning { ..a, minor: b.minor, updates: [] },
+    Meaning { ..a, issue: b.issue, updates: [] },
+    Meaning { ..a, updates: b.updates },
+    Meaning { ..a, updates: copy a.updates.first_items(1) },
+    a,
+  )
+  (meant, other) = each((a, named), (named, a))
+  (found, bound) = (meant.spelled(choices.0), other.spelled(choices.1))
+  is_updated = meant.base() == other.base() and meant.updates.starts_with(other.updates)
+  expect permits(bound, found) == is_updated
+  expect permits("..{bound}", found) == (meant.age() <= other.age() or is_updated)
+  expect permits("{bound}..", found) == (meant.age() >= other.age())
+  expect (key_of(found) == key_of(bound)) == (meant == other)
+}
+
 test "a term permits all the releases with one key, or none of them" {
   pieces = ["", " SP", "0", "1", " 22", "H2", " H2", " RTM", "c", " c"].map(piece => "{piece}")
   terms = pieces.flat_map(piece => ["10{piece}", "..10{piece}"].map(term => "{term}"))
