@@ -13,7 +13,8 @@ None.
 5. The group shown for a shortage really is short by that much: nothing outside it could help.
 6. The evidence says what the screen says, and never replaces an earlier file.
 7. My edits are never silently lost, and never overwrite somebody else's.
-8. Every audit that has opened still opens, and each purchase permits all that it did.
+8. Every audit that has opened still opens. Unless it has a half-year tag, its figures stay the same,
+   and each purchase permits all that it did.
 9. A license covers nothing that its terms don't name, apart from updates, and other spellings of the
    same name or release. No edition or company implies another.
 10. The warning of unmatched purchases changes no figure, refuses nothing and corrects nothing. The
@@ -29,6 +30,8 @@ None.
 15. Unless I've pinned it, an installation doesn't take a license while one that lasts longer, and
     that allows it on the audit date, lies unused.
 16. A purchase's Used figure is the same in any order of the rows.
+17. Two spellings of one release are covered by the same purchases, and as terms they permit the same
+    installations.
 
 ## Other rules
 
@@ -39,11 +42,13 @@ None.
   installation. So it can't have a comma, `*`, `;`, `、`, `..`, `~` or a word such as `or`, `except` or
   `및`, end in one such as `below` or `이하`, or be a phrase such as `all` or `모든 계열사`.
 - After the same number, a preview (alpha, beta, preview, RC) is older than the release itself, then
-  come its service packs, updates and other words, and then R2. Words of one kind are in alphabetical
-  order. `Release 2` is `R2`, `8u202` is `8 Update 202`, and `2019 RTM` or `2019 GA` is `2019`.
+  come its service packs, updates and other words, then its half-year tags, then R2, and then any
+  further number. Words of one kind are in alphabetical order. `Release 2` is `R2`, `8u202` is
+  `8 Update 202`, and `2019 RTM` or `2019 GA` is `2019`.
 - An update's number is one word: digits, with any dots between them, and at most one letter after
   them, which isn't x. A half-year tag is two digits and then H1 or H2, also as one word. So 15 SP0
-  is an update of 15, but 15 SP and 15 SP1 N aren't, and 10.1.14-h2 isn't one of 10.1.
+  is an update of 15, but 15 SP and 15 SP1 N aren't, and 10.1.14-h2 isn't one of 10.1. Digits right
+  after an update's word or an R are its number, so 15 SP12H2 comes after 15 SP12.
 - 8, 8.0 and 08 are one release. One that doesn't start with a number, such as XP, is in no range.
 - A release that would be misread is refused, such as `2016-2019`, `<=2019`, `8.x`, `2016 2019`,
   `2016.2019`, `2019 and older`, `2019 이하` or `any`. The only words that may stand beside a number

@@ -75,6 +75,13 @@ or more of these, and nothing else:
 So `..2008` permits 2008 SP2, but not 2008 R2, and `10` doesn't permit 10 21H2 LTSC. A term that names
 an update stops there: `..8 Update 202` leaves out 8u391.
 
+`10.0 22H2` is `10 22H2`. Half-year tags come after a release's other updates, but before its R2 and
+any further number: 10, 10 SP2, 10 21H2, 10 22H2, 10 R2, 10.1.
+
+**Each product's releases need one way of numbering.** Nothing can tell how a tag alone, such as
+`22H2`, compares with `1909`, or how a tag compares with a build number. So `..1909` permits 22H2,
+and `..10 21H2` permits 10 Build 19045, with no warning.
+
 A further number isn't an update. Releases go by their numbers, so 5.01 is 5.1, `..8` leaves out 8.4,
 and `..19c` leaves out 19.3. To permit all of release 8, write `8..8.999`.
 

@@ -61,8 +61,13 @@ test "a range of years with any one of its dots left out is refused" (first: Yea
   expect read_releases(each(slip, "XP, {slip}", "{slip}, XP")) fails Refusal { .. }
 }
 
+test "a half-year tag doesn't let a range pass for one release" {
+  typed = each("21H2-22H2", "10 21H2-22H2", "10 21H2 22H2", "until 22H2", "10 22H2 이하")
+  expect read_release(typed) fails Refusal { .. }
+}
+
 test "a range that's backward is refused, but one in a file is only unclear" {
-  typed = each("2008 R2..2008 SP2", "10..10 RC1", "8.10..8.9")
+  typed = each("2008 R2..2008 SP2", "10..10 RC1", "8.10..8.9", "10.1..10 22H2")
   expect read_releases(typed) fails Refusal { .. }
   expect not bought(1, releases: typed).has_clear_terms()
 }
@@ -82,6 +87,8 @@ test "real releases are taken, and a term that names one permits it" {
     "2016 SP2 CU17",
     "22.04 LTS",
     "10 22H2",
+    "10.0 22H2",
+    "22H2",
     "CC 2019",
     "CS6",
     "11g Release 2",

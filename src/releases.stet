@@ -3,7 +3,8 @@ import unicode
 import ./names
 
 // A run of digits or of letters in a release. A number is its count of digits and then those
-// digits, so that numbers of any length sort by value. A word has a rank of 0 or less in its place.
+// digits, so that numbers of any length sort by value. A word, or the year of a half-year tag, has
+// a rank of 0 or less in its place.
 type Part = (Int, Text)
 
 const zero: Part = (1, "0")
@@ -47,7 +48,14 @@ fn split_parts(key: Str) -> List<Part>? {
     (gap, after_gap) = unicode.split_prefix_where(after_word, is_separator)
     if digits.is_empty() and word.is_empty() and gap.is_empty() { return none }
 
-    if not digits.is_empty() { parts.push(number_part(digits)) }
+    // A tag's year doesn't go on from the number before it. A tag alone is numbered by its year.
+    if parts.last() is some((_, last)) and not needs_number(last) and starts_with_half_year(rest) {
+      drop_trailing_zeros(edit parts)
+      parts.push((half_year_rank, digits))
+    } else if not digits.is_empty() {
+      parts.push(number_part(digits))
+    }
+
     if not word.is_empty() {
       drop_trailing_zeros(edit parts)
       parts.push((0, word))
@@ -60,6 +68,16 @@ fn split_parts(key: Str) -> List<Part>? {
   parts
 }
 
+// The digits after these words are their own, even in SP12H2.
+fn needs_number(word: Text) -> Bool { update_words.has(word) or word is "r" | "release" }
+
+fn starts_with_half_year(key: Str) -> Bool {
+  (year, after_year) = unicode.split_prefix_where(key, c => c.is_digit())
+  after_h = after_year.strip_prefix("h") else return false
+  (half, _) = unicode.split_prefix_where(after_h, c => c.is_digit())
+  year.size == 2 and half is "1" | "2"
+}
+
 fn number_part(digits: Str) -> Part {
   (_, significant) = unicode.split_prefix_where(digits, c => c == '0')
   if significant.is_empty() { zero } else { (significant.size, significant) }
@@ -70,11 +88,12 @@ fn drop_trailing_zeros(edit parts: List<Part>) {
   while parts.size > 1 and parts[parts.size - 1] == zero { parts.truncate(parts.size - 1) }
 }
 
-// The ranks of what can follow a number, oldest first: 2008 RC1, 2008, 2008 SP2 and 2008 R2. Words
+// The ranks of what can follow a number, oldest first: 10 RC1, 10, 10 SP2, 10 22H2 and 10 R2. Words
 // of one rank are in alphabetical order.
-const preview_rank = -3
-const end_rank = -2
-const word_rank = -1
+const preview_rank = -4
+const end_rank = -3
+const word_rank = -2
+const half_year_rank = -1
 const reissue_rank = 0
 
 // Returns none for a word that says nothing of a release's age.
@@ -91,10 +110,9 @@ fn by_age(spelled: [Part]) -> List<Part> {
   if spelled.is_empty() { return [] }
   var parts = copy spelled[..1]
   for at in 1..spelled.size {
-    (digits, word) = spelled[at]
-    if digits > 0 {
+    if not is_word_at(spelled, at) {
       parts.push(spelled[at])
-    } else if rank_word(word, is_number_at(spelled, at + 1)) is some(part) {
+    } else if rank_word(spelled[at].1, is_number_at(spelled, at + 1)) is some(part) {
       parts.push(part)
     }
   }
@@ -107,9 +125,12 @@ fn is_number_at(parts: [Part], at: Int) -> Bool {
   parts.get(at) is some((digits, _)) and digits > 0
 }
 
+// This is for parts whose words haven't been ranked yet.
+fn is_word_at(spelled: [Part], at: Int) -> Bool { spelled.get(at) is some((0, _)) }
+
 const update_words: List<Text> = ["build", "cu", "fp", "patch", "sp", "sr", "u", "update"]
 
-// This goes by the spelling, since the parts don't tell SP0 from SP, or 10.1 14H2 from 10.1.14-h2.
+// This goes by the spelling, since the parts don't tell SP0 from SP, or U3c from U3 c.
 fn find_updates(key: Str) -> List<Size> {
   var starts = List<Size>(), rest = key
   while strip_update(rest) is some(before) {
@@ -158,7 +179,7 @@ fn Release.updates(self, base: Release) -> Bool {
   end > 0 and @update_starts.has(end) and @parts.starts_with(base.parts[..end])
 }
 
-// What all the spellings of one release have in common. It tells 10 22H2 from 10 22 H2, which sorts
+// What all the spellings of one release have in common. It tells 15 SP0 from 15 SP, which sorts
 // the same but isn't an update, so that a term permits all the releases with one key or none.
 pub data ReleaseKey { parts: List<Part>, update_starts: List<Size> }
 
@@ -222,9 +243,10 @@ pub fn Release.is_clear(self) -> Bool {
 
   // 2016.2019 is a range that lacks a dot.
   if spelled is [first, second, ..] and is_year(first) and is_year(second) { return false }
-  for at, (digits, word) in spelled {
-    if digits > 0 { continue }
-    is_known = if at == 0 and not is_number_at(spelled, 1) { is_name(word) } else { is_tag(word) }
+  for at, (_, word) in spelled {
+    if not is_word_at(spelled, at) { continue }
+    is_named = at == 0 and (spelled.size == 1 or is_word_at(spelled, 1))
+    is_known = if is_named { is_name(word) } else { is_tag(word) }
 
     // A word that's repeated, as in CS5-CS6, starts another release.
     if not is_known or spelled[..at].has(spelled[at]) { return false }

@@ -189,6 +189,16 @@ test "an update needs its number, and a further number isn't one" {
   expect not permits("10.22", "10 22H2") and not permits("10.1", "10.1.14-h2")
 }
 
+test "a half-year tag is read before other words too" {
+  expect permits("10 21H2 LTSC", "10.0 21H2 LTSC") and not permits("..10 20H2", "10.0 21H2 LTSC")
+}
+
+test "a tag alone goes by its number, and so does what only looks like a tag" {
+  expect permits(each("22..23", "..1909"), "22H2") and not permits("..22", "22H2")
+  expect permits("10.21..10.23", each("10 22 H2", "10.22-h2", "10 22H3", "10 22H20", "10 022H2"))
+  expect permits("8u11..8u13", "8 Update 12H2") and permits("8 R11..8 R13", "8 R12H2")
+}
+
 test "an update has to be as new as a range's oldest end" {
   expect permits("8 SP2..8", "8 SP3") and not permits("8 SP2..8", each("8", "8 SP1"))
 }
