@@ -242,6 +242,18 @@ fn with_telecom(scan: [u8], scene: fn()) {
   })
 }
 
+test "typing a name without Enter, or d and another key, deletes nothing" with scenarios {
+  keys = each("Adobe", "d\r", "d\x1b", "dd", "dq", "d\x1b[By")
+  with_telecom([], () => {
+    program = launch()
+    program.type_text(keys)
+    wait(1s)
+    expect read_file("audit.json") == telecom().to_saved()
+    expect screen(program).contains("Short 18") and screen(program).contains("I1 Product:")
+    press(program, "2", "Reference")
+  })
+}
+
 test "a scan is previewed, canceled, applied, repeated and undone" with scenarios {
   lines = [
     "\u{feff}Host,subsidiary,Product,Edition,Release",
