@@ -684,3 +684,50 @@ test "any keys on any screen leave an audit that can be saved, and undone to the
   screen.press("u".repeat(choices.size))
   expect screen.app.coverage.audit == original
 }
+
+// Returns a name for each row and pin, such as "I1" or "P2 I1".
+fn rows_and_pins(audit: Audit) -> List<Text> {
+  audit.installations.map(row => row.id.label())
+    + audit.purchases.map(row => row.id.label())
+    + audit.pins.map(one => "{one.purchase.label()} {one.installation.label()}")
+}
+
+// Each of these is one key, paste or click.
+const single_events: List<Text> = [
+  "1", "2", "3", "a", "c", "d", "[", "]", "s", "S", "t", "n", "p", "i", "x", "u", "r", "?", "q",
+  "Y", "ㅛ", " ", "\r", "\t", "\x1b", "\x7f", "\x19", "\x1b[A", "\x1b[B", "\x1b[C", "\x1b[D",
+  "\x1b[F", "\x1b[6~", "\x1b[Z", "\x1b[15~", "\x1b[200~y\x1b[201~", "\x1b[<0;13;6M",
+  "\x1b[<0;22;2M", "\x1b[<0;40;12M", "\x1b[<0;40;20M", "\x1b[<0;5;24M", "\x1b[<2;13;6M",
+]
+
+test "d deletes just what's selected, and only if y is the very next key" (
+  world: World,
+  row: u8,
+  answer: u8,
+) {
+  set_time_limit(120s)
+  audit = world.each_density().to_audit()
+  var screen = Screen(audit)
+  screen.press("{each(1..=3)}{down.repeat(row % 4)}")
+  before = screen.text
+
+  // Anything else cancels and does nothing more, even to a y that follows.
+  screen.press("d")
+  expect screen.app.coverage.audit == audit
+  is_asking = screen.shows("Press y")
+  if is_asking {
+    screen.press(single_events[answer % single_events.size])
+    expect screen.text == before and not screen.session.has_quit()
+  }
+
+  screen.press("y")
+  expect screen.text == before and screen.app.revision == 0
+
+  // A row goes with its pins. On sheet 3, the ids of both rows name the pin.
+  cells = screen.app.table.rows.get(screen.app.cursor().row)?.cells else return
+  selected = if screen.app.sheet is :allocation { "{cells[2]} {cells[0]}" } else { cells[0] }
+  kept = rows_and_pins(audit).filter(name => name != selected and not name.words().has(selected))
+  screen.press("dy")
+  expect rows_and_pins(screen.app.coverage.audit) == kept
+  expect is_asking == (kept != rows_and_pins(audit))
+}
