@@ -32,6 +32,7 @@ None.
 16. A purchase's Used figure is the same in any order of the rows.
 17. Two spellings of one release are covered by the same purchases, and as terms they permit the same
     installations.
+18. No row or pin is deleted by `d` unless I confirm it.
 
 ## Other rules
 
@@ -78,6 +79,8 @@ None.
 - A pin that can't hold is suspended: it's kept and flagged, but holds nothing until it fits again.
   If a row's pins add up to more than its count, all of them are suspended.
 - A new or raised pin that couldn't hold is refused. Deleting a row deletes its pins.
+- The question that `d` asks fills the screen, and shows the totals and the row's cells. A capital `Y`
+  or a paste cancels it, Ctrl+C quits, and the wheel does nothing.
 - "Pins cost N" means that N more installations could be covered with no pins.
 - A shortage group has every row that some best allocation leaves short, joined by the unpinned
   licenses that they share. Which of its rows shows the shortage is arbitrary, but doesn't depend on

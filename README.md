@@ -37,6 +37,7 @@ Competing installations
 | arrows, a click | Move to a cell |
 | Enter | Edit the cell. Typing replaces it, Left amends it, Tab goes on and Esc cancels |
 | `a` `c` `d` | Add, copy or delete a row. On sheet 3, `d` removes a pin |
+| `y` | Confirm the deletion that `d` asks about. Any other key, or a click, cancels it |
 | `[` `]`, `s` `S` | Move the row, or sort by the column |
 | `t` | Set the audit date |
 | `n` | Go to the next shortage |
@@ -187,6 +188,8 @@ error. For any answer that passes, these are proved:
   that a second import changes nothing, and that the order of the lines doesn't change the shortfall.
 - Previewing or canceling an import doesn't change the audit, and nor does Enter on a refused file.
   Which files are refused, and which key does what, are only tested.
+- Asking about a deletion, or declining it, doesn't change the audit. That only `y` confirms one, and
+  what it then deletes, are only tested.
 - Moving or sorting rows changes nothing but their order, and a new row gets an id that no other has.
   That the row keys do just that, and no more, is only tested.
 - Undo brings back the audit as it was before the last change, redo reverses that, and a new change

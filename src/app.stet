@@ -33,6 +33,7 @@ pub type App {
   pub entry: Entry? = none,
   pub pin_choice: PinChoice? = none,
   pub pending_import: Import? = none,
+  pub readonly pending_deletion: Deletion? = none,
   pub is_showing_help: Bool = false,
   // Shown until the next key.
   pub notice: Notice? = none,

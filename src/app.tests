@@ -107,7 +107,8 @@ test "each action changes the selected row and no other" (is_purchases: Bool, ac
         model.insert(at + 1, (next_id, 0))
       }
       :delete => {
-        app.delete_row()
+        app.ask_to_delete()
+        app.answer_deletion(is_confirmed: true)
         _ = model.remove(at)
       }
       :up | :down => {

@@ -60,14 +60,14 @@ test "each kind of change is saved at once, and so are its undo and redo" with s
     "t20270108\r",
     "a\x1b",
     "c",
-    "d",
+    "dy",
     "]",
     "S",
     "p\r2\r",
-    "2d",
+    "2dy",
     "2]",
     "2c",
-    "3d",
+    "3dy",
     "iscan.csv\r\r",
   )
   original =
@@ -92,7 +92,7 @@ test "each kind of change is saved at once, and so are its undo and redo" with s
 test "a row that's deleted and brought back is in the file" with scenarios {
   with_audit(() => {
     program = launch()
-    press(program, "d", "Installed 0")
+    press(program, "dy", "Installed 0")
     program.type_text("uq")
     expect program.wait_for_exit(10s) == 0 and count_in("audit.json") == 7
   })
@@ -243,7 +243,7 @@ fn with_telecom(scan: [u8], scene: fn()) {
 }
 
 test "typing a name without Enter, or d and another key, deletes nothing" with scenarios {
-  keys = each("Adobe", "d\r", "d\x1b", "dd", "dq", "d\x1b[By")
+  keys = each("Adobe", "d\r", "d\x1b", "dd", "dq", "d\x1b[By", "d\x0cy", "d\x1ay")
   with_telecom([], () => {
     program = launch()
     program.type_text(keys)
@@ -251,6 +251,15 @@ test "typing a name without Enter, or d and another key, deletes nothing" with s
     expect read_file("audit.json") == telecom().to_saved()
     expect screen(program).contains("Short 18") and screen(program).contains("I1 Product:")
     press(program, "2", "Reference")
+  })
+}
+
+test "Ctrl-C quits while d is asking, and deletes nothing" with scenarios {
+  with_audit(() => {
+    program = launch()
+    press(program, "d", "Delete I1")
+    program.type_text("\x03")
+    expect program.wait_for_exit(10s) == 130 and count_in("audit.json") == 7
   })
 }
 

@@ -59,13 +59,16 @@ fn set_pin(edit audit: Audit, link: Link, count: Count) {
   }
 }
 
-fn App.remove_pin(edit self) {
+fn App.ask_to_remove_pin(edit self) {
   link = @coverage.links[@cursor().row]
   var audit = copy @coverage.audit
 
   // allow(slow-guard): it runs once for each edit.
   audit.set_pin(Assignment { purchase: link.purchase, installation: link.installation, count: 0 })
   if audit.pins.size == @coverage.audit.pins.size { return @warn("This row has no pin to remove.") }
-  @change_to(audit)
-  @tell("Removed the pin. Press u to undo.")
+  @pending_deletion = Deletion {
+    question: "Delete the pin from {link.purchase.label()} to {link.installation.label()}?",
+    audit: Frozen.of(audit),
+    notice: "Removed the pin.",
+  }
 }

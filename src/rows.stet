@@ -37,20 +37,38 @@ pub fn App.copy_row(edit self) {
   @tell("Copied, with a count of 0.")
 }
 
-pub fn App.delete_row(edit self) {
+// A deletion that the auditor is being asked about. `audit` and `notice` are what follow a yes.
+pub data Deletion { question: Text, audit: Frozen<Audit>, notice: Text }
+
+pub fn App.ask_to_delete(edit self) {
+  claim @coverage.audit == old @coverage.audit
+
   if not @has_rows() { return }
   at = @cursor().row
   var audit = copy @coverage.audit
   match @sheet {
     :installations => audit.remove_installation(at)
     :purchases => audit.remove_purchase(at)
-    :allocation => return @remove_pin()
+    :allocation => return @ask_to_remove_pin()
   }
 
   lost = @coverage.audit.pins.size - audit.pins.size
   with_pins = if lost > 0 { " and its {lost.with_noun("pin", "pins")}" } else { "" }
-  @tell("Deleted {@table.rows[at].cells[0]}{with_pins}. Press u to undo.")
-  @change_to(audit)
+  subject = "{@table.rows[at].cells[0]}{with_pins}"
+  @pending_deletion = Deletion {
+    question: if lost > 0 { "Delete {subject}?" } else { "Delete {subject}? It has no pins." },
+    audit: Frozen.of(audit),
+    notice: "Deleted {subject}.",
+  }
+}
+
+pub fn App.answer_deletion(edit self, is_confirmed: Bool) {
+  claim is_confirmed or @coverage.audit == old @coverage.audit
+
+  deletion = @pending_deletion.take() else return
+  if not is_confirmed { return }
+  @change_to(deletion.audit.value)
+  @tell("{deletion.notice} Press u to undo.")
 }
 
 pub fn App.move_row(edit self, step: Int) {

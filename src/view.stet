@@ -38,6 +38,7 @@ pub fn show(edit app: App, export: fn(edit App), read_csv: fn(Str) -> List<u8> f
   pin_dialog(edit app)
   file_dialog(edit app, read_csv)
   preview_dialog(edit app)
+  deletion_question(edit app)
   if app.is_showing_help { help_dialog(edit app) }
 }
 
@@ -45,7 +46,7 @@ fn shortcuts(edit app: App, export: fn(edit App)) {
   if ui.is_pressed(:enter) { app.edit_cell() }
   if ui.is_pressed(:char('a')) { app.add_row() }
   if ui.is_pressed(:char('c')) { app.copy_row() }
-  if ui.is_pressed(:char('d')) { app.delete_row() }
+  if ui.is_pressed(:char('d')) { app.ask_to_delete() }
   if ui.is_pressed(:char('[')) { app.move_row(-1) }
   if ui.is_pressed(:char(']')) { app.move_row(1) }
   if ui.is_pressed(:char('s')) { app.sort_rows(is_descending: false) }
@@ -137,11 +138,45 @@ fn preview_dialog(edit app: App) {
   if is_canceled { app.cancel_import() }
 }
 
+// The next key or click is the answer, and only Ctrl-C goes any further. This fills the screen,
+// since a dialog isn't told of a click outside it.
+fn deletion_question(edit app: App) {
+  deletion = app.pending_deletion else return
+  var is_confirmed: Bool? = none
+  ui.intercept_keys(event => {
+    is_confirmed = event is :key(:char('y'), :plain)
+    event is not :key(:char('c'), :ctrl)
+  })
+
+  ui.overlay(:top_left, width: :fill, height: :fill, () => {
+    ui.on_event(event => {
+      if event is :mouse(mouse) and mouse.act is :press(_) { is_confirmed = false }
+      true
+    })
+
+    totals(app.coverage.value)
+    ui.separator()
+    ui.text(deletion.question, style: Style { color: :yellow, bold: true })
+    ui.text("Press y to delete, or any other key to cancel.")
+    ui.label("")
+    for column, cell in app.table.rows[app.cursor().row].cells {
+      heading = app.table.headings[column]
+      ui.row(() => {
+        ui.label(heading.title, style: Style { dim: true }, width: :fixed(14))
+        ui.label(heading.kind.display(cell), width: :fill)
+      })
+    }
+  })
+
+  if is_confirmed is some(answer) { app.answer_deletion(is_confirmed: answer) }
+}
+
 const key_guide: List<(Text, Text)> = [
   ("1 2 3", "installations, purchases, allocation"),
   ("arrows", "move, as do Page Up, Page Down, Home and End"),
   ("Enter", "edit the cell: type to replace it, or press ← to amend it"),
   ("a  c  d", "add, copy or delete a row (on sheet 3, d removes a pin)"),
+  ("y", "confirm the deletion after d (any other key cancels)"),
   ("[  ]", "move the row up or down"),
   ("s  S", "sort by this column, up or down"),
   ("t", "set the audit date"),

@@ -220,7 +220,7 @@ test "a copy adds no licenses, and a deleted row comes back with its pins" {
   var screen = Screen(audit)
   screen.press("2c")
   expect screen.shows("P4 DB Std, Ent * * 0") and screen.shows("Short 5")
-  screen.press("{up}d")
+  screen.press("{up}dy")
   expect screen.shows("Deleted P1 and its 1 pin") and screen.shows("Short 1,502")
   screen.press("1uu")
   expect screen.app.coverage.audit == audit and screen.app.sheet == :purchases
@@ -306,15 +306,15 @@ test "the allocation sheet sets, lowers and removes pins" {
   expect screen.shows("2 pins suspended")
   screen.press("{down}{right.repeat(4)}\r1\r")
   expect screen.app.coverage.allocation.pinned == [pin(1, 1, 3), pin(1, 2, 1)]
-  screen.press("d")
+  screen.press("dy")
   expect screen.app.coverage.audit.pins == [pin(1, 1, 3)]
 }
 
 test "a file's pins can be removed, even if they're repeated or for no licenses" {
   pins: List<Assignment> = each([pin(3, 1, 0)], [pin(1, 1, 1), pin(1, 1, 2)])
   var screen = Screen(with_saved_pins(sample(), pins))
-  screen.press("3d")
-  screen.press("{down}d")
+  screen.press("3dy")
+  screen.press("{down}dy")
   expect screen.app.coverage.audit == sample()
   screen.press("d")
   expect screen.shows("no pin to remove")
@@ -329,6 +329,43 @@ fn Screen.set(edit self, cell: Str, typed: Str) {
   column = table.headings.find_where(one => title == one.title) else panic("there's no {cell}")
   @press(up.repeat(table.rows.size) + left.repeat(table.headings.size))
   @press("{down.repeat(row)}{right.repeat(column)}\r{typed}\r")
+}
+
+test "d asks about a row and its pins, or a pin, and one u undoes the deletion" {
+  var screen = Screen(telecom())
+  screen.press("p{down}\r40\r")
+  pinned = screen.app.coverage.audit
+  expect pinned.pins == [pin(2, 1, 40)]
+  screen.press("d")
+  expect screen.shows("Delete I1 and its 1 pin? Press y") and screen.shows("Short 18")
+  screen.press("y")
+  deleted = screen.app.coverage.audit
+  expect screen.shows("Short 8") and deleted.pins.is_empty() and deleted.installations.size == 10
+  screen.press("u")
+  expect screen.app.coverage.audit == pinned
+  screen.press("d\x1b")
+  screen.press("r")
+  expect screen.app.coverage.audit == deleted
+
+  screen.press("u3")
+  at = screen.app.coverage.links.find_where(link => link.pinned > 0) else panic("it has no pin")
+  screen.press("{down.repeat(at)}d")
+  expect screen.shows("Delete the pin from P2 to I1? Press y")
+  screen.press("n")
+  expect screen.app.coverage.audit == pinned and screen.app.sheet == :allocation
+  screen.press("dy")
+  expect screen.app.coverage.audit == telecom()
+}
+
+test "a click anywhere only cancels a deletion, and the wheel does nothing" {
+  var screen = Screen(telecom())
+  screen.press(each("", "\t"))
+  before = screen.text
+  place = "{each(1, 22, 80)};{each(1..=24)}"
+  screen.press("d\x1b[<65;{place}M")
+  expect screen.shows("Delete I1? It has no pins. Press y")
+  screen.press("\x1b[<0;{place}M\x1b[<0;{place}m")
+  expect screen.text == before
 }
 
 test "a patched installation keeps its license and its pin" {
@@ -476,7 +513,7 @@ test "no key or click changes the audit behind an import" {
   expect screen.shows("dq2") and not screen.session.has_quit()
   screen.press("\x1b")
   screen.preview(scan_file(["DB,Std,2019,본사,9"]))
-  screen.press("dc]Su2\t{down}\x1b[<0;22;2M")
+  screen.press("dyc]Su2\t{down}\x1b[<0;22;2M")
   expect screen.shows("Shortfall: 2 → 7") and screen.app.revision == 0
   screen.press("\r")
   expect screen.shows("Short 7") and screen.shows("Imported in.csv") and screen.app.revision == 1
@@ -633,8 +670,8 @@ test "a purchase only takes its turn between its dates" {
 
 test "? lists the keys" {
   var screen = Screen(sample())
-  screen.press("?d")
-  expect screen.shows("i import a .csv file")
+  screen.press("?dy")
+  expect screen.shows("i import a .csv file") and screen.shows("y confirm the deletion")
   expect screen.shows("set the audit date") and screen.app.coverage.audit == sample()
   screen.press("\x1b")
   expect not screen.shows("set the audit date")
@@ -657,7 +694,7 @@ const any_keys: List<Text> = [
   "1", "2", "3", "a", "c", "d", "[", "]", "s", "S", "t", "n", "p", "x", "u", "r", "?", "\r", "\t",
   "\x1b", "\x7f", "\x1b[A", "\x1b[B", "\x1b[C", "\x1b[D", "\x1b[F", "\x1b[<0;13;6M",
   "\x1b[<0;22;2M", "\x1b[200~한\n글\x1b[201~", "\r2\r", "\rDB\r", "p\r1\r", "3p1\r", "t20270108\r",
-  "\x1b[C\x1b[C\x1b[C\x1b[C", "i", "iI\r", "iP\r", "1iI\r\r", "2iP\r\r",
+  "\x1b[C\x1b[C\x1b[C\x1b[C", "i", "iI\r", "iP\r", "1iI\r\r", "2iP\r\r", "y", "dy",
 ]
 
 type Choices = List<u8> where it.size <= 40
