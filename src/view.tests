@@ -161,6 +161,19 @@ test "End keeps the old value to add to, and Esc drops an entry" {
   expect screen.shows("I1 Product: DB quad")
 }
 
+test "Up, Down and the page keys do nothing in an entry, so typing still replaces it" {
+  key = each(down, up, "\x1b[5~", "\x1b[6~")
+  var screen = Screen(telecom())
+  screen.press("2{right.repeat(7)}\r{key}50\r")
+  expect screen.shows("P1 Count: 50") and screen.shows("Short 8")
+  screen.press("u\r\x1b[F{key}0\r")
+  expect screen.app.cell_text() == "400"
+  screen.press("{left.repeat(7)}\r{key}PO-1\r")
+  expect screen.app.cell_text() == "PO-1"
+  screen.press("t{key}2027-02-01\r")
+  expect screen.shows("Audit date 2027-02-01")
+}
+
 test "a value that's refused stays to be corrected, and changes nothing" {
   var screen = Screen(sample())
   screen.press("{right.repeat(4)}\r4x\t")
