@@ -174,6 +174,39 @@ test "Up, Down and the page keys do nothing in an entry, so typing still replace
   expect screen.shows("Audit date 2027-02-01")
 }
 
+// The keys that don't type, enter or cancel, and whether each is for moving along a line.
+fn untyped_keys() -> List<(Text, Bool)> {
+  var keys: List<(Text, Bool)> = [("\x7f", false), ("\x1b[Z", false), ("\x1f", false)]
+  for modifier in [1, 2, 3, 5] {
+    for letter in "ABCDFHPQ".chars {
+      keys.push(("\x1b[1;{modifier}{letter}", letter is 'C' | 'D' | 'F' | 'H'))
+    }
+
+    for number in [2, 3, 5, 6, 15, 24] { keys.push(("\x1b[{number};{modifier}~", false)) }
+  }
+
+  // With Ctrl, C quits, and I, J and M are Tab and Enter.
+  for letter in "ABDEFGHKLNOPQRSTUVWXYZ".bytes {
+    keys.push(("{Char(letter - 64)}", letter is 'A' | 'B' | 'E' | 'F'))
+  }
+
+  keys
+}
+
+test "typing replaces an entry's value, unless a key has moved along it or changed it" {
+  (key, moves) = each(untyped_keys())
+  var screen = Screen(sample())
+  screen.press(each("\r", "2{right.repeat(7)}\r", "t", "3p"))
+  opened = screen.draft()
+  screen.press(key)
+  kept = screen.draft()
+  screen.press("9")
+  expect screen.draft().replace("9", "") == if moves or kept != opened { kept } else { "" }
+  expect screen.draft().count("9") == 1
+}
+
+fn Screen.draft(self) -> Text { @app.entry?.draft else panic("no entry is open") }
+
 test "a value that's refused stays to be corrected, and changes nothing" {
   var screen = Screen(sample())
   screen.press("{right.repeat(4)}\r4x\t")
