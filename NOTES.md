@@ -71,6 +71,8 @@ None.
 - A license counts on the day that it expires.
 - How purchases with the same expiry share their turn is arbitrary, and needn't be even. It depends on
   the rows' ids, and not on their order. A pin can settle it.
+- In an open entry, typing replaces the value until Left, Right, Home, End or Ctrl with A, B, E or F
+  is pressed, or a key such as Backspace has changed it. Up, Down, Page Up and Page Down do nothing.
 - A count is from 0 to 1,000,000,000.
 - A new or copied row has a count of 0. A new purchase starts with `*` for each term.
 - A new row's id is the next after the highest, or the lowest free one if that's 4294967295.

@@ -287,13 +287,18 @@ fn cell_bar(app: App) {
   })
 }
 
+fn moves_along_text(event: tui.Event) -> Bool {
+  event is :key(:left | :right | :home | :end, _) | :key(:char('a' | 'b' | 'e' | 'f'), :ctrl)
+}
+
 fn entry_bar(edit app: App) {
   edit entry = app.entry else return
   var is_entered = false, is_tabbed = false
   ui.intercept_keys(event => {
-    // As in a spreadsheet, typing replaces the old value, and a key such as Left or End keeps it.
-    if entry.is_untouched and event is :key(:char(_), :plain) | :paste(_) { entry.draft.clear() }
-    entry.is_untouched = false
+    // As in a spreadsheet, typing replaces the old value, until the auditor starts to amend it.
+    is_typed = event is :key(:char(_), :plain) | :paste(_)
+    if entry.is_untouched and is_typed { entry.draft.clear() }
+    if is_typed or moves_along_text(event) { entry.is_untouched = false }
     is_tabbed = event is :key(:tab, :plain)
     is_tabbed
   })
@@ -301,7 +306,9 @@ fn entry_bar(edit app: App) {
   ui.row(gap: 1, () => {
     ui.label("{entry.title}:", style: Style { color: :cyan, bold: true, reverse: true })
     ui.row(width: :fill, style: Style { underline: entry.is_untouched }, () => {
+      before = entry.draft
       is_entered = ui.text_input("entry", edit entry.draft)
+      if entry.draft != before { entry.is_untouched = false }
     })
 
     ui.label("Enter ok  Tab next  Esc cancel", style: Style { dim: true })

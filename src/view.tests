@@ -185,8 +185,8 @@ fn untyped_keys() -> List<(Text, Bool)> {
     for number in [2, 3, 5, 6, 15, 24] { keys.push(("\x1b[{number};{modifier}~", false)) }
   }
 
-  // With Ctrl, C quits, and I, J and M are Tab and Enter.
-  for letter in "ABDEFGHKLNOPQRSTUVWXYZ".bytes {
+  // With Ctrl, C quits, Z suspends, and I, J and M are Tab and Enter.
+  for letter in "ABDEFGHKLNOPQRSTUVWXY".bytes {
     keys.push(("{Char(letter - 64)}", letter is 'A' | 'B' | 'E' | 'F'))
   }
 
