@@ -628,6 +628,22 @@ test "a purchase list is refused until its slip is mended" {
   expect screen.shows("Short 2") and screen.shows("1 purchase unmatched (see P10)")
 }
 
+test "a reference's leading apostrophes don't count in an import" {
+  terms = `SQL Server,"Standard, Enterprise",..2019,*,,`
+  reference = each("'21년 계약", "21년 계약", "''21년 계약")
+  var screen = Screen(telecom())
+  screen.set("P1 Reference", "'21년 계약")
+  screen.preview(purchase_file(["{reference},{terms},40"]))
+  expect screen.shows("Nothing would change")
+  screen.preview(purchase_file(["{reference},{terms},45"]))
+  screen.press("\r")
+  purchases = screen.app.coverage.audit.purchases
+  expect purchases.size == 8 and purchases[0].count == 45
+  expect screen.shows("P1 Reference: '21년 계약") and screen.shows("Short 13")
+  screen.preview(purchase_file(["21년 계약,{terms},40", "''21년 계약,{terms},40"]))
+  expect screen.shows("refused") and screen.shows("Row 3: It repeats")
+}
+
 test "a file's name can be corrected, and sheet 3 takes no file" {
   var screen = Screen(sample())
   screen.files["in.csv"] = scan_file(["OS,,,,1"])
