@@ -38,7 +38,7 @@ fn Drawn.purchase(self) -> Purchase {
     ["", "2026-01-01"][@terms],
     ["2028-01-01", ""][@terms],
   )
-  Purchase { ..row, reference: Name(@spell(@pair.0, "PO-1|po - 1/PO-2|po-2")) }
+  Purchase { ..row, reference: Name(@spell(@pair.0, "PO-1|po - 1/PO-2|''po-2")) }
 }
 
 // The rows are in the order of their ids.

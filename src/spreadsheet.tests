@@ -141,6 +141,33 @@ test "the evidence's own sheets can be imported, and change nothing" {
   expect merge.purchases(audit, lines) == audit and lines.size == 9
 }
 
+// What may come before a reference, and make no difference to an import.
+const marks: List<Text> = ["", "'", "''", "'''", " '", "' '", "＇", "\u{200b}'"]
+
+test "a purchase's own line changes nothing, whatever its reference" (drawn: Text) {
+  // A file with a NUL is refused for its encoding.
+  text = drawn.replace("\u{0}", "")
+  row = Purchase { ..bought(40), reference: Name("{each(marks)}{text}") }
+  audit = audit_of([row], [])
+  file = purchase_file(["\"{each(marks)}{text.replace(`"`, `""`)}\",DB,*,*,*,,,40"])
+  if row.reference.key.replace("'", "").is_empty() {
+    expect places(purchase_problems(file)) == "Row 2 (Reference)"
+  } else {
+    expect merge.purchases(audit, read_purchases(file)) == audit
+  }
+}
+
+test "only leading apostrophes are ignored, in a repeat or a pair, and a new row loses one" {
+  (first, second) = (each(marks), each(marks))
+  twice = purchase_file(["{first}21,DB,*,*,*,,,1", "{second}21,DB,*,*,*,,,1"])
+  expect places(purchase_problems(twice)) == "Row 3"
+
+  rows = [first + "21", "2'1", "21'"].map(text => Purchase { ..bought(9), reference: Name(text) })
+  lines = read_purchases(purchase_file(["'{second}21,DB,Std,*,*,,,1"]))
+  merged = merge.purchases(audit_of(rows, []), lines).purchases
+  expect merged.map(row => row.count) == [0, 9, 9, 1] and merged[3].reference == Name("{second}21")
+}
+
 const odd_releases: List<Text> = [
   "10",
   "10.0",
