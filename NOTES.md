@@ -103,6 +103,8 @@ None.
   sum that's too large, is listed at the later line, and names the first that it matches.
 - An import drops just one `'` from a cell. A blank count is refused, and a line with a count of 0 is
   imported like any other.
+- An apostrophe at the start of a reference is `'`, in any width, and not a curly `’`. Those at the start
+  of a product, an edition or a subsidiary still count.
 - In an import, an edition that's listed twice counts once, and editions of `*` match only `*`. A
   purchase takes the file's releases and subsidiaries even if only their spelling differs.
 - An import keeps `10 22H2` and `10 22 H2` as two rows, and likewise `15 SP0` and `15 SP`.

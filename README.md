@@ -142,6 +142,9 @@ out as unclear. Any bad line refuses the whole file, and is listed by its row nu
 | 1 | product, edition, release, subsidiary | add up | pairs of product and subsidiary |
 | 2 | reference, product, editions | are refused | pairs of reference and product |
 
+Apostrophes at the start of a reference don't count in any of these, so `'21년 계약` is `21년 계약`, and a
+reference with nothing else is blank. A row that matches keeps its own spelling of it.
+
 A row that matches takes the file's count, and a purchase its releases, subsidiaries and dates too.
 If several match, that's the one with the lowest id. **Every other row that the file speaks for drops
 to 0.** What matches no row is added at the end. No row or pin is deleted.

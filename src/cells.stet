@@ -121,15 +121,23 @@ pub fn set_installation(edit row: Installation, column: InstallationColumn, type
   }
 }
 
+const blank_refusal = "It can't be blank."
+
 fn read_required_name(text: Str) -> Name {
   name = Name(text)
-  if name.is_blank() { refuse("It can't be blank.") }
+  if name.is_blank() { refuse(blank_refusal) }
+  name
+}
+
+fn read_reference(text: Str) -> Name {
+  name = Name(text)
+  if name.reference_key().is_empty() { refuse(blank_refusal) }
   name
 }
 
 pub fn import_purchase(edit row: Purchase, column: PurchaseColumn, text: Str) {
   match column {
-    :reference => row.reference = read_required_name(text)
+    :reference => row.reference = read_reference(text)
     :product => row.product = read_required_name(text)
     else => set_purchase(edit row, column, text)
   }

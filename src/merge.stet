@@ -7,7 +7,7 @@ type Pair = (Text, Text)
 
 fn installation_pair(row: Installation) -> Pair { (row.product.key, row.subsidiary.key) }
 
-fn purchase_pair(row: Purchase) -> Pair { (row.reference.key, row.product.key) }
+fn purchase_pair(row: Purchase) -> Pair { (row.reference.reference_key(), row.product.key) }
 
 // Lines and rows match if their keys are equal, so here a blank matches a blank.
 pub data InstallationKey { pair: Pair, edition: Text, release: ReleaseKey }

@@ -22,6 +22,10 @@ pub Name is Shown, FromText {
 
 pub fn Name.is_blank(self) -> Bool { @key.is_empty() }
 
+// What an import compares references by. An apostrophe at the start may be a spreadsheet's mark or
+// part of a year, as in '21년, and a file doesn't say which.
+pub fn Name.reference_key(self) -> Text { unicode.split_prefix_where(@key, c => c == '\'').1 }
+
 // A blank is something that hasn't been filled in, so it doesn't even match another blank.
 pub spec fn is_same_name(a: Name, b: Name) -> Bool { a.key.size > 0 and a.key == b.key }
 
