@@ -95,7 +95,7 @@ pub fn App.explanation(self) -> Explanation? {
     :installations => explain.installation(coverage, coverage.audit.installations[at])
     :purchases => explain.purchase(coverage, coverage.audit.purchases[at])
     :allocation =>
-      explain.installation(coverage, coverage.audit.installation(coverage.links[at].installation))
+      explain.installation(coverage, coverage.installation(coverage.links[at].installation))
   }
 }
 

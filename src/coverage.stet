@@ -26,6 +26,8 @@ pub type Coverage {
   // The purchases that may have a slip, in the order of their rows.
   pub readonly unmatched: Map<PurchaseId, List<Mismatch>>,
   group_positions: Map<InstallationId, Size>,
+  purchase_positions: Map<PurchaseId, Size>,
+  installation_positions: Map<InstallationId, Size>,
 }
   // The allocation is this audit's.
   claim @allocation.pinned == holding_pins(@audit)
@@ -119,13 +121,30 @@ pub fn Coverage.new(take audit: Audit) -> Coverage {
     unclear_installations,
     unmatched: unmatched.find(audit, allocation),
     group_positions,
+    purchase_positions: positions_of(audit.purchases.map(row => row.id)),
+    installation_positions: positions_of(audit.installations.map(row => row.id)),
   }
+}
+
+fn positions_of<Id: Key + Copy + Owned>(ids: [Id]) -> Map<Id, Size> {
+  var positions = Map<Id, Size>()
+  for at, id in ids { positions[id] = at }
+  positions
 }
 
 proof fn holding_pins_are_kept(audit: Audit, assigned: [Assignment], link: Link) {
   claim audit.pins.any(pin => joins(link, pin) and not pin_holds(audit, pin))
     or between(audit.pins, link.purchase, link.installation)
       <= between(holding_pins(audit) + assigned, link.purchase, link.installation)
+}
+
+// Unlike the audit's own lookups, these don't search, so they can be called for every link.
+pub fn Coverage.purchase(self, id: PurchaseId) -> read Purchase {
+  @audit.purchases[@purchase_positions[id]]
+}
+
+pub fn Coverage.installation(self, id: InstallationId) -> read Installation {
+  @audit.installations[@installation_positions[id]]
 }
 
 pub fn Coverage.installed(self) -> Int { @audit.installations.sum(row => row.count) }

@@ -37,7 +37,7 @@ pub fn installation(coverage: Coverage, row: Installation) -> Explanation {
   links = coverage.links.filter(link => link.installation == row.id)
   explanation.add_section(
     "Assigned to {row.id.label()}",
-    links.map(link => link_line(link, purchase_name(coverage.audit.purchase(link.purchase)))),
+    links.map(link => link_line(link, purchase_name(coverage.purchase(link.purchase)))),
   )
 
   if coverage.group_of(row.id) is not none { add_near_misses(edit explanation, coverage, row) }
@@ -135,9 +135,7 @@ pub fn purchase(coverage: Coverage, row: Purchase) -> Explanation {
   links = coverage.links.filter(link => link.purchase == row.id)
   explanation.add_section(
     "Assigned from {row.id.label()}",
-    links.map(
-      link => link_line(link, installation_name(coverage.audit.installation(link.installation)))
-    ),
+    links.map(link => link_line(link, installation_name(coverage.installation(link.installation)))),
   )
 
   explanation

@@ -260,9 +260,9 @@ fn link_row(coverage: Coverage, link: Link) -> Row {
 
   cells = LinkColumn.all.map(column => match column {
     :installation => link.installation.label()
-    :installed => describe(coverage.audit.installation(link.installation))
+    :installed => describe(coverage.installation(link.installation))
     :purchase => link.purchase.label()
-    :reference => "{coverage.audit.purchase(link.purchase).reference}"
+    :reference => "{coverage.purchase(link.purchase).reference}"
     :licenses => "{link.licenses}"
     :pinned => "{link.pinned}"
     :note => if link.fault is some(fault) { "Pin suspended: {fault.message()}" } else { "" }
