@@ -216,7 +216,8 @@ saving have tests, which include a power cut, a failing disk and two auditors on
 Every edit recalculates the whole audit. That takes about half a second for 5,000 purchases and
 5,000 installation rows over 200 products, and six seconds for 20,000 of each, even if every
 purchase has its own expiry. Rows that all compete for one product cost more: a second for 2,000 of
-each, and several seconds and 900 MB for 5,000.
+each, and several seconds and 900 MB for 5,000. With one purchase that covers 50,000 rows, an edit
+takes about a second on either sheet, and other keys don't keep you waiting.
 
 A scan of 200,000 lines reaches its preview in about a second if it adds 2,000 rows, 5 seconds if it
 adds 50,000, and a minute and a half if every line is a new row.

@@ -27,6 +27,8 @@ pub type App {
   pub readonly sheet: Sheet = :installations,
   // The sheet that's showing.
   pub readonly table: Frozen<Table>,
+  // Of the cursor's row. It's kept because it can be long, and the view runs many times for a key.
+  pub readonly explanation: Frozen<Explanation>? = none,
   // One for each sheet. Its row is 0 if the sheet is empty.
   cursors: [Cursor; 3] = [Cursor {}; 3],
   // What's being typed. The cursor stays where it is until this is entered or dropped.
@@ -62,7 +64,9 @@ pub type App {
 
 pub fn App.new(take audit: Audit) -> App {
   coverage = Frozen.of(Coverage(audit))
-  App { coverage, table: Frozen.of(Sheet.installations.tabulate(coverage.value)) }
+  var app = App { coverage, table: Frozen.of(Sheet.installations.tabulate(coverage.value)) }
+  app.go_to_row(0)
+  app
 }
 
 pub fn App.cursor(self) -> Cursor { @cursors[Int(@sheet)] }
@@ -73,13 +77,17 @@ pub fn App.open_sheet(edit self, sheet: Sheet) {
   if @entry is not none { return }
   @sheet = sheet
   @table = Frozen.of(sheet.tabulate(@coverage.value))
-  @select_row(@cursor().row)
+  @go_to_row(@cursor().row)
+}
+
+pub fn App.select_row(edit self, row: Int) {
+  if @entry is none and row != @cursor().row { @go_to_row(row) }
 }
 
 // The cursor stops at the edges of the table.
-pub fn App.select_row(edit self, row: Int) {
-  if @entry is not none { return }
+fn App.go_to_row(edit self, row: Int) {
   @cursors[Int(@sheet)].row = row.clamp(0, max(@table.rows.size - 1, 0))
+  @explanation = if @has_rows() { Frozen.of(@explain_row()) } else { none }
 }
 
 pub fn App.select_column(edit self, column: Int) {
@@ -87,8 +95,7 @@ pub fn App.select_column(edit self, column: Int) {
   @cursors[Int(@sheet)].column = column.clamp(0, @table.headings.size - 1)
 }
 
-pub fn App.explanation(self) -> Explanation? {
-  if not @has_rows() { return none }
+fn App.explain_row(self) -> Explanation {
   coverage = @coverage.value
   at = @cursor().row
   match @sheet {

@@ -64,7 +64,7 @@ fn shortcuts(edit app: App, export: fn(edit App)) {
 
 // Tab moves the focus here, to give a long explanation more room and to scroll it.
 fn explanation_panel(app: App) {
-  explanation = app.explanation() else return ui.panel("", () => ui.text(empty_sheet(app.sheet)))
+  explanation = app.explanation else return ui.panel("", () => ui.text(empty_sheet(app.sheet)))
   lines = explanation.lines
   height: ui.Length = :percent(if ui.has_focus("explanation") { 70 } else { 45 })
   ui.panel(explanation.title, height: height, () => ui.component(explanation.title, () => {

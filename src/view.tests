@@ -309,11 +309,11 @@ test "selecting a shortage shows its group" {
 test "the explanation is of the selected row on each sheet, after rows have moved" {
   var screen = Screen(sample())
   screen.press("]2]{up}")
-  expect screen.app.explanation()?.title == "P2"
+  expect screen.app.explanation?.title == "P2"
   screen.press("1")
-  expect screen.app.explanation()?.title == "I1 DB Std 2019 at 본사"
+  expect screen.app.explanation?.title == "I1 DB Std 2019 at 본사"
   screen.press("3")
-  expect screen.app.explanation()?.title == "I2 DB Ent 2016 at 모바일"
+  expect screen.app.explanation?.title == "I2 DB Ent 2016 at 모바일"
 }
 
 test "Tab lets a long explanation be scrolled, and Tab goes back" {
@@ -448,7 +448,7 @@ fn Screen.with_status(self, status: Str) -> Text {
 }
 
 fn Screen.explained_warnings(self) -> List<Text> {
-  explanation = @app.explanation() else return []
+  explanation = @app.explanation else return []
   explanation.lines.filter(line => line.tone is :warning).map(line => "{line.text.trim()}")
 }
 
@@ -777,6 +777,10 @@ test "any keys on any screen leave an audit that can be saved, and undone to the
     audit = screen.app.coverage.audit
     expect Audit.from_saved(audit.to_saved()) == audit
     expect screen.app.table.rows == screen.app.sheet.tabulate(Coverage(audit)).rows
+    var fresh = App(audit)
+    fresh.open_sheet(screen.app.sheet)
+    fresh.select_row(screen.app.cursor().row)
+    expect screen.app.explanation == fresh.explanation
   }
 
   screen.press("\x1b")
