@@ -187,8 +187,9 @@ error. For any answer that passes, these are proved:
 - After an import, the counts for each pair that the file speaks for add up to the file's, and every
   other row is as it was. Each row keeps its id and its place, and the pins, the other sheet and the
   audit date don't change. This starts from the lines as they were read and added up, which is only
-  tested. So are which row a line matches, the terms that a purchase takes, what the preview says,
-  that a second import changes nothing, and that the order of the lines doesn't change the shortfall.
+  tested. So are which spellings count as one pair, which row a line matches, the terms that a
+  purchase takes, what the preview says, that a second import changes nothing, and that the order of
+  the lines doesn't change the shortfall.
 - Previewing or canceling an import doesn't change the audit, and nor does Enter on a refused file.
   Which files are refused, and which key does what, are only tested.
 - Asking about a deletion, or declining it, doesn't change the audit. That only `y` confirms one, and

@@ -71,6 +71,12 @@ pub type Coverage {
     }
   }
   claim has_positions(@groups, @group_positions)
+  claim every id, at in @purchase_positions {
+    at < @audit.purchases.size and @audit.purchases[at].id == id
+  }
+  claim every id, at in @installation_positions {
+    at < @audit.installations.size and @audit.installations[at].id == id
+  }
   claim accounts_for(@audit, @allocation, @groups)
   claim every row in @audit.purchases {
     @unmatched.has(row.id) == is_unmatched(@audit, @allocation, row)
@@ -127,6 +133,8 @@ pub fn Coverage.new(take audit: Audit) -> Coverage {
 }
 
 fn positions_of<Id: Key + Copy + Owned>(ids: [Id]) -> Map<Id, Size> {
+  claim every id, at in result { at < ids.size and ids[at] == id }
+
   var positions = Map<Id, Size>()
   for at, id in ids { positions[id] = at }
   positions
@@ -140,10 +148,14 @@ proof fn holding_pins_are_kept(audit: Audit, assigned: [Assignment], link: Link)
 
 // Unlike the audit's own lookups, these don't search, so they can be called for every link.
 pub fn Coverage.purchase(self, id: PurchaseId) -> read Purchase {
+  claim result.id == id
+
   @audit.purchases[@purchase_positions[id]]
 }
 
 pub fn Coverage.installation(self, id: InstallationId) -> read Installation {
+  claim result.id == id
+
   @audit.installations[@installation_positions[id]]
 }
 
