@@ -4,10 +4,11 @@ import server/scenarios {
   HostProcess, becomes_true, power_loss, read_file, run_command, set_disk_fault, start_command,
   wait, write_file,
 }
+import ./keys { ctrl, down, escape, right }
 import ./samples { audit_of, bought, installed, pin, scan_file, telecom }
 
 // Keys that start an entry in the first installation's count.
-const edit_count = "\x1b[C\x1b[C\x1b[C\x1b[C\r"
+const edit_count: Text = "{right.repeat(4)}\r"
 
 fn with_audit(scene: fn()) {
   saved = audit_of([bought(5)], [installed(7)]).to_saved()
@@ -58,7 +59,7 @@ test "each kind of change is saved at once, and so are its undo and redo" with s
   keys = each(
     "{edit_count}9\r",
     "t20270108\r",
-    "a\x1b",
+    "a{escape}",
     "c",
     "dy",
     "]",
@@ -181,7 +182,7 @@ test "a file that isn't an audit is left alone" with scenarios {
 test "Ctrl-C isn't a success, but loses nothing" with scenarios {
   with_audit(() => {
     program = launch()
-    program.type_text("{edit_count}9\r\x03")
+    program.type_text("{edit_count}9\r{ctrl('C')}")
     expect program.wait_for_exit(10s) == 130 and count_in("audit.json") == 9
   })
 }
@@ -243,7 +244,7 @@ fn with_telecom(scan: [u8], scene: fn()) {
 }
 
 test "typing a name without Enter, or d and another key, deletes nothing" with scenarios {
-  keys = each("Adobe", "d\r", "d\x1b", "dd", "dq", "d\x1b[By", "d\x0cy", "d\x1ay")
+  keys = each("Adobe", "d\r", "d{escape}", "dd", "dq", "d{down}y", "d{ctrl('L')}y", "d{ctrl('Z')}y")
   with_telecom([], () => {
     program = launch()
     program.type_text(keys)
@@ -258,7 +259,7 @@ test "Ctrl-C quits while d is asking, and deletes nothing" with scenarios {
   with_audit(() => {
     program = launch()
     press(program, "d", "Delete I1")
-    program.type_text("\x03")
+    program.type_text(ctrl('C'))
     expect program.wait_for_exit(10s) == 130 and count_in("audit.json") == 7
   })
 }
@@ -282,7 +283,7 @@ test "a scan is previewed, canceled, applied, repeated and undone" with scenario
       expect screen(program).contains(wanted)
     }
 
-    press(program, "\x1b", "Short 18")
+    press(program, escape, "Short 18")
     expect saved_audit() == telecom()
     press(program, "iscan.csv\r\r", "Short 8")
     expect Coverage(saved_audit()).allocation.shortfall == 8
@@ -317,7 +318,7 @@ test "only a .csv file in the working folder is imported" with scenarios {
     write_file("한빛 1월.CSV", scan_file(["OS,,,,1"]))
     program = launch()
     press(program, "i{name}\r", message)
-    program.type_text("\x1b")
+    program.type_text(escape)
     expect quit(program) == 0 and saved_audit() == telecom()
   })
 }

@@ -3,16 +3,16 @@ import csv
 import ./audit { Assignment, Audit }
 import ./cells { refuse }
 import ./evidence
+import ./keys {
+  Modifier, backspace, click, click_purchases_tab, click_second_edition, ctrl, delete, down, end,
+  escape, f1, f12, f2, f5, home, insert, left, one_key_each, page_down, page_up, paste,
+  release_click, right, right_click, shift_tab, up, wheel_down,
+}
 import ./model { World }
 import ./samples {
   audit_of, bought, installed, pin, purchase_file, scan_file, telecom, with_saved_pins,
 }
 import ./sheets { PurchaseColumn }
-
-const up = "\x1b[A"
-const down = "\x1b[B"
-const left = "\x1b[D"
-const right = "\x1b[C"
 
 type Screen {
   app: App,
@@ -80,7 +80,7 @@ test "a wide sheet scrolls sideways, and keeps its ids" {
 
 test "a click selects a cell" {
   var screen = Screen(sample())
-  screen.press("\x1b[<0;13;6M")
+  screen.press(click_second_edition)
   expect screen.shows("I2 Edition: Ent")
 }
 
@@ -155,18 +155,18 @@ test "typing replaces a cell, and the allocation follows" {
 
 test "End keeps the old value to add to, and Esc drops an entry" {
   var screen = Screen(sample())
-  screen.press("\r\x1b[F quad\r")
+  screen.press("\r{end} quad\r")
   expect screen.shows("I1 Product: DB quad") and not screen.session.has_quit()
-  screen.press("\rOS\x1b")
+  screen.press("\rOS{escape}")
   expect screen.shows("I1 Product: DB quad")
 }
 
 test "Up, Down and the page keys do nothing in an entry, so typing still replaces it" {
-  key = each(down, up, "\x1b[5~", "\x1b[6~")
+  key = each(down, up, page_up, page_down)
   var screen = Screen(telecom())
   screen.press("2{right.repeat(7)}\r{key}50\r")
   expect screen.shows("P1 Count: 50") and screen.shows("Short 8")
-  screen.press("u\r\x1b[F{key}0\r")
+  screen.press("u\r{end}{key}0\r")
   expect screen.app.cell_text() == "400"
   screen.press("{left.repeat(7)}\r{key}PO-1\r")
   expect screen.app.cell_text() == "PO-1"
@@ -176,18 +176,17 @@ test "Up, Down and the page keys do nothing in an entry, so typing still replace
 
 // The keys that don't type, enter or cancel, and whether each is for moving along a line.
 fn untyped_keys() -> List<(Text, Bool)> {
-  var keys: List<(Text, Bool)> = [("\x7f", false), ("\x1b[Z", false), ("\x1f", false)]
-  for modifier in [1, 2, 3, 5] {
-    for letter in "ABCDFHPQ".chars {
-      keys.push(("\x1b[1;{modifier}{letter}", letter is 'C' | 'D' | 'F' | 'H'))
+  var keys: List<(Text, Bool)> = [(backspace, false), (shift_tab, false), (ctrl('_'), false)]
+  for modifier in Modifier.all {
+    for key in [left, right, home, end] { keys.push((modifier.held_with(key), true)) }
+    for key in [up, down, page_up, page_down, insert, delete, f1, f2, f5, f12] {
+      keys.push((modifier.held_with(key), false))
     }
-
-    for number in [2, 3, 5, 6, 15, 24] { keys.push(("\x1b[{number};{modifier}~", false)) }
   }
 
   // With Ctrl, C quits, Z suspends, and I, J and M are Tab and Enter.
   for letter in "ABDEFGHKLNOPQRSTUVWXY".bytes {
-    keys.push(("{Char(letter - 64)}", letter is 'A' | 'B' | 'E' | 'F'))
+    keys.push((ctrl(letter), letter is 'A' | 'B' | 'E' | 'F'))
   }
 
   keys
@@ -211,7 +210,7 @@ test "a value that's refused stays to be corrected, and changes nothing" {
   var screen = Screen(sample())
   screen.press("{right.repeat(4)}\r4x\t")
   expect screen.shows("A count is a whole number") and screen.app.coverage.audit == sample()
-  screen.press("\x7f0\r")
+  screen.press("{backspace}0\r")
   expect screen.shows("I1 Count: 40") and not screen.shows("A count is")
 }
 
@@ -224,7 +223,7 @@ test "a release term in words is refused, and covers nothing less" {
 
 test "a click or an arrow can't move an entry to another cell" {
   var screen = Screen(sample())
-  screen.press("\rOS\x1b[<0;13;6M\x1b[<0;22;2M{down}X\r")
+  screen.press("\rOS{click_second_edition}{click_purchases_tab}{down}X\r")
   expect screen.app.coverage.audit.installations.map(row => "{row.product}") == ["OSX", "DB"]
 }
 
@@ -277,7 +276,7 @@ fn Screen.ids(self) -> Text { @app.table.rows.map(row => row.cells[0]).join(" ")
 test "rows can be added and copied in a file that has the highest id" {
   saved = audit_of([bought(1)], [installed(1)]).to_saved()
   var screen = Screen(Audit.from_saved(saved.replace(`"id": 1`, `"id": 4294967295`)))
-  screen.press("a\x1b")
+  screen.press("a{escape}")
   screen.press("c")
   expect screen.ids() == "I4294967295 I1 I2"
   screen.press("2ca")
@@ -319,7 +318,7 @@ test "the explanation is of the selected row on each sheet, after rows have move
 test "Tab lets a long explanation be scrolled, and Tab goes back" {
   var screen = Screen(audit_of([bought(1), bought(5, "Ent")], List.filled(40, installed(1))))
   expect not screen.shows("can't help")
-  screen.press("\t\x1b[F")
+  screen.press("\t{end}")
   expect screen.shows("P2 (5 unused): it doesn't permit this edition")
   screen.press("\t{down}")
   expect screen.shows("I2 Product") and screen.shows("Group G1 is 39 short")
@@ -389,7 +388,7 @@ test "d asks about a row and its pins, or a pin, and one u undoes the deletion" 
   expect screen.shows("Short 8") and deleted.pins.is_empty() and deleted.installations.size == 10
   screen.press("u")
   expect screen.app.coverage.audit == pinned
-  screen.press("d\x1b")
+  screen.press("d{escape}")
   screen.press("r")
   expect screen.app.coverage.audit == deleted
 
@@ -407,10 +406,10 @@ test "a click anywhere only cancels a deletion, and the wheel does nothing" {
   var screen = Screen(telecom())
   screen.press(each("", "\t"))
   before = screen.text
-  place = "{each(1, 22, 80)};{each(1..=24)}"
-  screen.press("d\x1b[<65;{place}M")
+  (column, row) = (each(1, 22, 80), each(1..=24))
+  screen.press("d{wheel_down(column, row)}")
   expect screen.shows("Delete I1? It has no pins. Press y")
-  screen.press("\x1b[<0;{place}M\x1b[<0;{place}m")
+  screen.press(click(column, row) + release_click(column, row))
   expect screen.text == before
 }
 
@@ -557,9 +556,9 @@ test "no key or click changes the audit behind an import" {
   var screen = Screen(sample())
   screen.press("idq2")
   expect screen.shows("dq2") and not screen.session.has_quit()
-  screen.press("\x1b")
+  screen.press(escape)
   screen.preview(scan_file(["DB,Std,2019,본사,9"]))
-  screen.press("dyc]Su2\t{down}\x1b[<0;22;2M")
+  screen.press("dyc]Su2\t{down}{click_purchases_tab}")
   expect screen.shows("Shortfall: 2 → 7") and screen.app.revision == 0
   screen.press("\r")
   expect screen.shows("Short 7") and screen.shows("Imported in.csv") and screen.app.revision == 1
@@ -572,8 +571,8 @@ test "no key or click changes the audit behind an import" {
 
 test "an import that's canceled, refused or changes nothing leaves undo and redo alone" {
   (line, message, keys) = each(
-    ("DB,Std,2019,본사,9", "Enter apply", "\x1b"),
-    ("DB,Std,2019,본사,x", "refused", "\x1b"),
+    ("DB,Std,2019,본사,9", "Enter apply", escape),
+    ("DB,Std,2019,본사,x", "refused", escape),
     ("DB,Std,2019,본사,x", "refused", "\r"),
     ("db,std,2019.0,본사,4", "Nothing would change", ""),
     ("", "Nothing would change", ""),
@@ -664,7 +663,7 @@ test "a long preview or list of problems scrolls, and cuts no line short" {
   screen.preview(scan_file([lines.join("\n")]))
   last = if count == "x" { "Row 61 " } else { "I62 " }
   expect screen.shows(summary) and screen.shows(ending) and not screen.shows(last)
-  screen.press(each("\x1b[F".repeat(1), "\x1b[6~".repeat(20), down.repeat(200)))
+  screen.press(each(end.repeat(1), page_down.repeat(20), down.repeat(200)))
   expect screen.shows(summary) and screen.shows(last)
 }
 
@@ -735,7 +734,7 @@ test "? lists the keys" {
   screen.press("?dy")
   expect screen.shows("i import a .csv file") and screen.shows("y confirm the deletion")
   expect screen.shows("set the audit date") and screen.app.coverage.audit == sample()
-  screen.press("\x1b")
+  screen.press(escape)
   expect not screen.shows("set the audit date")
 }
 
@@ -752,12 +751,11 @@ test "the evidence has the screen's totals and each row of its sheets" (world: W
   }
 }
 
-const any_keys: List<Text> = [
-  "1", "2", "3", "a", "c", "d", "[", "]", "s", "S", "t", "n", "p", "x", "u", "r", "?", "\r", "\t",
-  "\x1b", "\x7f", "\x1b[A", "\x1b[B", "\x1b[C", "\x1b[D", "\x1b[F", "\x1b[<0;13;6M",
-  "\x1b[<0;22;2M", "\x1b[200~한\n글\x1b[201~", "\r2\r", "\rDB\r", "p\r1\r", "3p1\r", "t20270108\r",
-  "\x1b[C\x1b[C\x1b[C\x1b[C", "i", "iI\r", "iP\r", "1iI\r\r", "2iP\r\r", "y", "dy",
-]
+const any_keys: List<Text> = one_key_each("123acd[]sStnpxur?iy\r\t")
+  + [escape, backspace, up, down, right, left, end, click_second_edition, click_purchases_tab]
+  + [paste("한\n글"), right.repeat(4)]
+  + ["\r2\r", "\rDB\r", "p\r1\r", "3p1\r", "t20270108\r", "dy"]
+  + ["iI\r", "iP\r", "1iI\r\r", "2iP\r\r"]
 
 type Choices = List<u8> where it.size <= 40
 
@@ -783,7 +781,7 @@ test "any keys on any screen leave an audit that can be saved, and undone to the
     expect screen.app.explanation == fresh.explanation
   }
 
-  screen.press("\x1b")
+  screen.press(escape)
   screen.press("u".repeat(choices.size))
   expect screen.app.coverage.audit == original
 }
@@ -796,12 +794,10 @@ fn rows_and_pins(audit: Audit) -> List<Text> {
 }
 
 // Each of these is one key, paste or click.
-const single_events: List<Text> = [
-  "1", "2", "3", "a", "c", "d", "[", "]", "s", "S", "t", "n", "p", "i", "x", "u", "r", "?", "q",
-  "Y", "ㅛ", " ", "\r", "\t", "\x1b", "\x7f", "\x19", "\x1b[A", "\x1b[B", "\x1b[C", "\x1b[D",
-  "\x1b[F", "\x1b[6~", "\x1b[Z", "\x1b[15~", "\x1b[200~y\x1b[201~", "\x1b[<0;13;6M",
-  "\x1b[<0;22;2M", "\x1b[<0;40;12M", "\x1b[<0;40;20M", "\x1b[<0;5;24M", "\x1b[<2;13;6M",
-]
+const single_events: List<Text> = one_key_each("123acd[]sStnpixur?qYㅛ \r\t")
+  + [escape, backspace, up, down, right, left, end, page_down, shift_tab, f5]
+  + [ctrl('Y'), paste("y"), click_second_edition, click_purchases_tab]
+  + [click(40, 12), click(40, 20), click(5, 24), right_click(13, 6)]
 
 test "d deletes just what's selected, and only if y is the very next key" (
   world: World,
