@@ -1,18 +1,10 @@
 import ./audit { Purchase }
 import ./model { World }
 import ./names { Name }
-import ./samples { audit_of, bought, installed, pin }
+import ./samples { audit_of, bought, installed, pinned_sample }
 
 test "the evidence has the totals, the allocation, the groups and what they follow from" {
-  coverage = Coverage(
-    audit_of(
-      [bought(5, "Std, Ent", "..2019"), bought(4, "Std"), bought(9, expires: "2026-12-31")],
-      [installed(4, "Std"), installed(1200, "Ent", "2016", "모바일")],
-      [pin(1, 1, 2), pin(3, 2, 1)],
-    )
-  )
-
-  text = to_csv(coverage)
+  text = to_csv(Coverage(pinned_sample(i2_count: 1200)))
   expect text.starts_with("\u{feff}")
   expect csv.rows(text, ',').map(row => row.join("|")).join("\n") == """
     Software license coverage

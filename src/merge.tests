@@ -1,4 +1,5 @@
-// A slow model of the ticket's matching. It compares what names mean, and never their spelling.
+// A slow model of how an import matches a file's lines with the rows, as README.md describes it. It
+// compares what names mean, and never their spelling.
 import ./allocation { allocate }
 import ./model { Few }
 import ./names { Name }

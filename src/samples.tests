@@ -71,6 +71,18 @@ pub fn with_saved_pins(unpinned: Audit, pins: [Assignment]) -> Audit {
   Audit.from_saved(unpinned.to_saved().replace(`"pins": []`, "\"pins\": [{saved.join(", ")}]"))
 }
 
+// P2 covers I1, and P3 has expired. Only P1 allows I2, so with these counts it's 2 short.
+pub fn sample(p1_count: Count = 1500, i2_count: Count = 1502, pins: [Assignment] = []) -> Audit {
+  audit_of(
+    [bought(p1_count, "Std, Ent", "..2019"), bought(4, "Std"), bought(9, expires: "2026-12-31")],
+    [installed(4, "Std"), installed(i2_count, "Ent", "2016", "모바일")],
+    pins,
+  )
+}
+
+// The first pin holds, and takes two licenses that I2 needs. The second is suspended.
+pub fn pinned_sample(i2_count: Count) -> Audit { sample(5, i2_count, [pin(1, 1, 2), pin(3, 2, 1)]) }
+
 const telecom_file: [u8] = embed "../examples/telecom.json"
 
 // README.md's example, which is 18 short.

@@ -1,19 +1,9 @@
 import ./model { World }
 import ./names { Name }
-import ./samples { audit_of, bought, installed, pin, with_saved_pins }
-
-fn sample() -> Coverage {
-  Coverage(
-    audit_of(
-      [bought(5, "Std, Ent", "..2019"), bought(4, "Std"), bought(9, expires: "2026-12-31")],
-      [installed(4, "Std"), installed(6, "Ent", "2016", "모바일")],
-      [pin(1, 1, 2), pin(3, 2, 1)],
-    )
-  )
-}
+import ./samples { audit_of, bought, installed, pin, pinned_sample, with_saved_pins }
 
 fn lines(sheet: Sheet) -> List<Text> {
-  sheet.tabulate(sample()).rows.map(row => row.cells.join("|"))
+  sheet.tabulate(Coverage(pinned_sample(i2_count: 6))).rows.map(row => row.cells.join("|"))
 }
 
 test "installations show what's covered and what's short" {

@@ -10,7 +10,7 @@ import ./keys {
 }
 import ./model { World }
 import ./samples {
-  audit_of, bought, installed, pin, purchase_file, scan_file, telecom, with_saved_pins,
+  audit_of, bought, installed, pin, purchase_file, sample, scan_file, telecom, with_saved_pins,
 }
 import ./sheets { PurchaseColumn }
 
@@ -47,13 +47,6 @@ fn Screen.press(edit self, keys: Str) {
 // Runs of spaces count as one.
 fn Screen.shows(self, wanted: Str) -> Bool { @text.words().list().join(" ").contains(wanted) }
 
-fn sample() -> Audit {
-  audit_of(
-    [bought(1500, "Std, Ent"), bought(4, "Std"), bought(9, expires: "2026-12-31")],
-    [installed(4, "Std"), installed(1502, "Ent", "2016", "모바일")],
-  )
-}
-
 test "the first screen has the totals and the installations" {
   screen = Screen(sample())
   expect screen.shows("Audit date 2027-01-07 Installed 1,506 Covered 1,504 Short 2")
@@ -85,9 +78,7 @@ test "a click selects a cell" {
 }
 
 test "pins that cost coverage or can't hold are pointed out" {
-  var audit = sample()
-  audit.set_pin(pin(1, 1, 3))
-  audit.set_pin(pin(3, 2, 1))
+  audit = sample(pins: [pin(1, 1, 3), pin(3, 2, 1)])
   expect Screen(audit).shows("1 pin suspended, pins cost 3")
   expect Screen(audit).shows("Installed 1,506 Covered 1,501 Short 5")
 }
@@ -260,11 +251,10 @@ test "an audit can be typed in from nothing" {
 }
 
 test "a copy adds no licenses, and a deleted row comes back with its pins" {
-  var audit = sample()
-  audit.set_pin(pin(1, 1, 3))
+  audit = sample(pins: [pin(1, 1, 3)])
   var screen = Screen(audit)
   screen.press("2c")
-  expect screen.shows("P4 DB Std, Ent * * 0") and screen.shows("Short 5")
+  expect screen.shows("P4 DB Std, Ent ..2019 * 0") and screen.shows("Short 5")
   screen.press("{up}dy")
   expect screen.shows("Deleted P1 and its 1 pin") and screen.shows("Short 1,502")
   screen.press("1uu")
