@@ -1,8 +1,5 @@
-// A Session runs the view with no terminal.
 import csv
 import ./audit { Assignment, Audit }
-import ./cells { refuse }
-import ./evidence
 import ./keys {
   Modifier, backspace, click, click_purchases_tab, click_second_edition, ctrl, delete, down, end,
   escape, f1, f12, f2, f5, home, insert, left, one_key_each, page_down, page_up, paste,
@@ -12,40 +9,7 @@ import ./model { World }
 import ./samples {
   audit_of, bought, installed, pin, purchase_file, sample, scan_file, telecom, with_saved_pins,
 }
-import ./sheets { PurchaseColumn }
-
-type Screen {
-  app: App,
-  session: ui.Session,
-  text: Text = "",
-  highlighted: Text = "",
-  files: Map<Text, Text> = Map(),
-}
-
-fn Screen.new(audit: Audit, size: (Int, Int) = (80, 24)) -> Screen {
-  var screen = Screen { app: App(audit), session: ui.Session.new(size, theme) }
-  screen.press("")
-  screen
-}
-
-fn Screen.press(edit self, keys: Str) {
-  @session.send_keys(keys, uses_alt: false)
-  var app = copy @app
-  frame = @session.render((edit provider) => with ui.View = edit provider {
-    show(
-      edit app,
-      (edit shown) => shown.tell("Exported"),
-      name => {
-        copy (@files.get(name) else refuse("There's no such file.")).bytes
-      },
-    )
-  })
-
-  (@app, @text, @highlighted) = (app, frame.text(), ui.highlighted_text(frame))
-}
-
-// Runs of spaces count as one.
-fn Screen.shows(self, wanted: Str) -> Bool { @text.words().list().join(" ").contains(wanted) }
+import ./screen_tests/screen { Screen }
 
 test "the first screen has the totals and the installations" {
   screen = Screen(sample())
@@ -125,7 +89,7 @@ test "a file's installation that would be misread is pointed out until it's mend
     audit_of([bought(9, releases: "..2017")], [installed(1), installed(5, release: "2016-2019")])
   var screen = Screen(audit)
   expect screen.shows("Covered 5") and screen.shows("1 installation unclear (see I2)")
-  expect evidence.to_csv(screen.app.coverage.value).lines().has("Unclear rows,I2")
+  expect screen.exported().lines().has("Unclear rows,I2")
   screen.press(down)
   expect screen.shows("but is read as one. Type it again.")
   screen.press("{right}{right}\r2019\r")
@@ -195,8 +159,6 @@ test "typing replaces an entry's value, unless a key has moved along it or chang
   expect screen.draft().count("9") == 1
 }
 
-fn Screen.draft(self) -> Text { @app.entry?.draft else panic("no entry is open") }
-
 test "a value that's refused stays to be corrected, and changes nothing" {
   var screen = Screen(sample())
   screen.press("{right.repeat(4)}\r4x\t")
@@ -260,8 +222,6 @@ test "a copy adds no licenses, and a deleted row comes back with its pins" {
   screen.press("1uu")
   expect screen.app.coverage.audit == audit and screen.app.sheet == :purchases
 }
-
-fn Screen.ids(self) -> Text { @app.table.rows.map(row => row.cells[0]).join(" ") }
 
 test "rows can be added and copied in a file that has the highest id" {
   saved = audit_of([bought(1)], [installed(1)]).to_saved()
@@ -355,17 +315,6 @@ test "a file's pins can be removed, even if they're repeated or for no licenses"
   expect screen.shows("no pin to remove")
 }
 
-// Goes to a cell such as "P1 Editions", and types over it.
-fn Screen.set(edit self, cell: Str, typed: Str) {
-  (id, title) = cell.cut(' ')
-  @press(if id.starts_with("I") { "1" } else { "2" })
-  table = @app.table
-  row = table.rows.find_where(one => one.cells[0] == id) else panic("there's no {id}")
-  column = table.headings.find_where(one => title == one.title) else panic("there's no {cell}")
-  @press(up.repeat(table.rows.size) + left.repeat(table.headings.size))
-  @press("{down.repeat(row)}{right.repeat(column)}\r{typed}\r")
-}
-
 test "d asks about a row and its pins, or a pin, and one u undoes the deletion" {
   var screen = Screen(telecom())
   screen.press("p{down}\r40\r")
@@ -413,8 +362,6 @@ test "a patched installation keeps its license and its pin" {
   expect not screen.shows("unmatched") and not screen.exported().contains("Unmatched purchases")
 }
 
-fn Screen.exported(self) -> Text { evidence.to_csv(@app.coverage.value) }
-
 test "a space in a name makes no shortage, and is shown, saved and exported" {
   var screen = Screen(telecom())
   screen.set("I9 Subsidiary", "한빛 모바일")
@@ -428,17 +375,6 @@ test "a space in a name makes no shortage, and is shown, saved and exported" {
   screen.set("P1 Editions", "Standard or Web")
   expect screen.shows("Write names with commas")
   expect screen.app.coverage.audit.purchases == telecom().purchases
-}
-
-// Returns the ids of the purchases that have this status.
-fn Screen.with_status(self, status: Str) -> Text {
-  rows = Sheet.purchases.tabulate(@app.coverage.value).rows
-  rows.filter(row => row.cells.last() == status).map(row => row.cells[0]).join(" ")
-}
-
-fn Screen.explained_warnings(self) -> List<Text> {
-  explanation = @app.explanation else return []
-  explanation.lines.filter(line => line.tone is :warning).map(line => "{line.text.trim()}")
 }
 
 test "a slip in a purchase is pointed out until it's undone" {
@@ -493,11 +429,6 @@ test "the warning counts unclear purchases too, and names the first on the sheet
   screen.press("2{down}]")
   expect screen.shows("2 purchases unmatched (see P3)")
   expect screen.exported().lines().has("Unmatched purchases,P3 P2")
-}
-
-fn Screen.preview(edit self, file: Str) {
-  @files["in.csv"] = file
-  @press("iin.csv\r")
 }
 
 fn windows(term: Str, release: Str) -> Audit {
@@ -657,13 +588,6 @@ test "a long preview or list of problems scrolls, and cuts no line short" {
   expect screen.shows(summary) and screen.shows(last)
 }
 
-// Returns each purchase's Used figure on sheet 2, in order of id.
-fn Screen.used(edit self) -> Text {
-  @press("2")
-  rows = @app.table.rows.sorted_by(row => row.cells[0][..])
-  rows.map(row => row.cells[Int(PurchaseColumn.used)]).join(" ")
-}
-
 // A subscription for 100, and 80 licenses that never expire, in an audit that's been saved.
 fn renewal() -> Screen {
   audit = audit_of([bought(100, expires: "2027-03-31"), bought(80)], [installed(120)])
@@ -731,7 +655,7 @@ test "? lists the keys" {
 test "the evidence has the screen's totals and each row of its sheets" (world: World) {
   set_time_limit(120s)
   var screen = Screen(world.each_density().to_audit(), (200, 60))
-  rows = csv.rows(evidence.to_csv(screen.app.coverage.value), ',')
+  rows = csv.rows(screen.exported(), ',')
   lines = rows.map(row => row.map(cell => cell.trim_prefix("'")).join(" ").words().list().join(" "))
   expect screen.shows(lines[1..5].join(" "))
   for position, sheet in Sheet.all {
