@@ -83,6 +83,14 @@ pub fn sample(p1_count: Count = 1500, i2_count: Count = 1502, pins: [Assignment]
 // The first pin holds, and takes two licenses that I2 needs. The second is suspended.
 pub fn pinned_sample(i2_count: Count) -> Audit { sample(5, i2_count, [pin(1, 1, 2), pin(3, 2, 1)]) }
 
+// 100 installations and 100 licenses, where only the release decides whether they're covered.
+pub fn windows(term: Str, release: Str) -> Audit {
+  audit_of(
+    [bought(100, releases: term, product: "Windows")],
+    [installed(100, "Pro", release, product: "Windows")],
+  )
+}
+
 const telecom_file: [u8] = embed "../examples/telecom.json"
 
 // README.md's example, which is 18 short.

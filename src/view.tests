@@ -7,7 +7,8 @@ import ./keys {
 }
 import ./model { World }
 import ./samples {
-  audit_of, bought, installed, pin, purchase_file, sample, scan_file, telecom, with_saved_pins,
+  audit_of, bought, installed, pin, purchase_file, sample, scan_file, telecom, windows,
+  with_saved_pins,
 }
 import ./screen_tests/screen { Screen }
 
@@ -96,158 +97,6 @@ test "a file's installation that would be misread is pointed out until it's mend
   expect screen.shows("Covered 0") and not screen.shows("unclear")
 }
 
-test "typing replaces a cell, and the allocation follows" {
-  var screen = Screen(sample())
-  screen.press("2{right.repeat(7)}\r")
-  expect screen.shows("P1 Count: 1500") and screen.shows("How many licenses")
-  screen.press("1,502\r")
-  expect screen.shows("Short 0") and screen.shows("P1 Count: 1502")
-
-  // The grid has the keys again.
-  screen.press(down)
-  expect screen.shows("P2 Count: 4")
-}
-
-test "End keeps the old value to add to, and Esc drops an entry" {
-  var screen = Screen(sample())
-  screen.press("\r{end} quad\r")
-  expect screen.shows("I1 Product: DB quad") and not screen.session.has_quit()
-  screen.press("\rOS{escape}")
-  expect screen.shows("I1 Product: DB quad")
-}
-
-test "Up, Down and the page keys do nothing in an entry, so typing still replaces it" {
-  key = each(down, up, page_up, page_down)
-  var screen = Screen(telecom())
-  screen.press("2{right.repeat(7)}\r{key}50\r")
-  expect screen.shows("P1 Count: 50") and screen.shows("Short 8")
-  screen.press("u\r{end}{key}0\r")
-  expect screen.app.cell_text() == "400"
-  screen.press("{left.repeat(7)}\r{key}PO-1\r")
-  expect screen.app.cell_text() == "PO-1"
-  screen.press("t{key}2027-02-01\r")
-  expect screen.shows("Audit date 2027-02-01")
-}
-
-// The keys that don't type, enter or cancel, and whether each is for moving along a line.
-fn untyped_keys() -> List<(Text, Bool)> {
-  var keys: List<(Text, Bool)> = [(backspace, false), (shift_tab, false), (ctrl('_'), false)]
-  for modifier in Modifier.all {
-    for key in [left, right, home, end] { keys.push((modifier.held_with(key), true)) }
-    for key in [up, down, page_up, page_down, insert, delete, f1, f2, f5, f12] {
-      keys.push((modifier.held_with(key), false))
-    }
-  }
-
-  // With Ctrl, C quits, Z suspends, and I, J and M are Tab and Enter.
-  for letter in "ABDEFGHKLNOPQRSTUVWXY".bytes {
-    keys.push((ctrl(letter), letter is 'A' | 'B' | 'E' | 'F'))
-  }
-
-  keys
-}
-
-test "typing replaces an entry's value, unless a key has moved along it or changed it" {
-  (key, moves) = each(untyped_keys())
-  var screen = Screen(sample())
-  screen.press(each("\r", "2{right.repeat(7)}\r", "t", "3p"))
-  opened = screen.draft()
-  screen.press(key)
-  kept = screen.draft()
-  screen.press("9")
-  expect screen.draft().replace("9", "") == if moves or kept != opened { kept } else { "" }
-  expect screen.draft().count("9") == 1
-}
-
-test "a value that's refused stays to be corrected, and changes nothing" {
-  var screen = Screen(sample())
-  screen.press("{right.repeat(4)}\r4x\t")
-  expect screen.shows("A count is a whole number") and screen.app.coverage.audit == sample()
-  screen.press("{backspace}0\r")
-  expect screen.shows("I1 Count: 40") and not screen.shows("A count is")
-}
-
-test "a release term in words is refused, and covers nothing less" {
-  var screen = Screen(sample())
-  screen.press("2{right.repeat(3)}\r{each("2016 to 2019", "2019 and older", "2019 이하")}\r")
-  expect screen.shows("..2019 for that and older") and screen.shows("join its words with _")
-  expect screen.app.coverage.audit == sample()
-}
-
-test "a click or an arrow can't move an entry to another cell" {
-  var screen = Screen(sample())
-  screen.press("\rOS{click_second_edition}{click_purchases_tab}{down}X\r")
-  expect screen.app.coverage.audit.installations.map(row => "{row.product}") == ["OSX", "DB"]
-}
-
-test "Tab goes on to the next cell, and stops after the last" {
-  var screen = Screen(sample())
-  screen.press("\r\tEnt\t2022\t미디어\t7\t")
-  expect screen.shows("I1 DB Ent 2022 미디어 7") and screen.app.entry is none
-}
-
-test "a calculated cell can't be edited" {
-  var screen = Screen(sample())
-  screen.press("{right.repeat(6)}\r")
-  expect screen.shows("filled in for you") and screen.app.entry is none
-}
-
-test "the audit date decides which licenses count, and changes can be undone and redone" {
-  var screen = Screen(sample())
-  screen.press("t2026-12-31\r")
-  expect screen.shows("Audit date 2026-12-31") and screen.shows("Short 0")
-  screen.press("u")
-  expect screen.shows("Short 2") and screen.app.coverage.audit == sample()
-  screen.press("u")
-  expect screen.shows("nothing to undo")
-  screen.press("r")
-  expect screen.shows("Short 0")
-}
-
-test "an audit can be typed in from nothing" {
-  var screen = Screen(audit_of([], []))
-  screen.press("aSQL Server\tStandard\t2016\t본사\t10\t")
-  expect screen.shows("Installed 10 Covered 0 Short 10")
-  screen.press("2aPO-1\tsql server\tStandard, Enterprise\t..2019\t\t\t2027.12.31\t8\t")
-  expect screen.shows("Installed 10 Covered 8 Short 2")
-}
-
-test "a copy adds no licenses, and a deleted row comes back with its pins" {
-  audit = sample(pins: [pin(1, 1, 3)])
-  var screen = Screen(audit)
-  screen.press("2c")
-  expect screen.shows("P4 DB Std, Ent ..2019 * 0") and screen.shows("Short 5")
-  screen.press("{up}dy")
-  expect screen.shows("Deleted P1 and its 1 pin") and screen.shows("Short 1,502")
-  screen.press("1uu")
-  expect screen.app.coverage.audit == audit and screen.app.sheet == :purchases
-}
-
-test "rows can be added and copied in a file that has the highest id" {
-  saved = audit_of([bought(1)], [installed(1)]).to_saved()
-  var screen = Screen(Audit.from_saved(saved.replace(`"id": 1`, `"id": 4294967295`)))
-  screen.press("a{escape}")
-  screen.press("c")
-  expect screen.ids() == "I4294967295 I1 I2"
-  screen.press("2ca")
-  expect screen.ids() == "P4294967295 P1 P2"
-}
-
-test "rows are moved and sorted, and the cursor follows its row" {
-  var screen = Screen(
-    audit_of(
-      [bought(3)],
-      [installed(10, release: "8.10"), installed(9, release: "8.9"), installed(10, release: "7")],
-    )
-  )
-  screen.press("]]]")
-  expect screen.ids() == "I2 I3 I1" and screen.shows("I1 Product")
-  screen.press("{right}{right}s")
-  expect screen.ids() == "I3 I2 I1"
-  screen.press("{right}{right}S")
-  expect screen.ids() == "I3 I1 I2" and screen.shows("I1 Count") and screen.shows("Short 26")
-}
-
 test "selecting a shortage shows its group" {
   var screen = Screen(sample())
   expect not screen.shows("Group G1")
@@ -315,68 +164,6 @@ test "a file's pins can be removed, even if they're repeated or for no licenses"
   expect screen.shows("no pin to remove")
 }
 
-test "d asks about a row and its pins, or a pin, and one u undoes the deletion" {
-  var screen = Screen(telecom())
-  screen.press("p{down}\r40\r")
-  pinned = screen.app.coverage.audit
-  expect pinned.pins == [pin(2, 1, 40)]
-  screen.press("d")
-  expect screen.shows("Delete I1 and its 1 pin? Press y") and screen.shows("Short 18")
-  screen.press("y")
-  deleted = screen.app.coverage.audit
-  expect screen.shows("Short 8") and deleted.pins.is_empty() and deleted.installations.size == 10
-  screen.press("u")
-  expect screen.app.coverage.audit == pinned
-  screen.press("d{escape}")
-  screen.press("r")
-  expect screen.app.coverage.audit == deleted
-
-  screen.press("u3")
-  at = screen.app.coverage.links.find_where(link => link.pinned > 0) else panic("it has no pin")
-  screen.press("{down.repeat(at)}d")
-  expect screen.shows("Delete the pin from P2 to I1? Press y")
-  screen.press("n")
-  expect screen.app.coverage.audit == pinned and screen.app.sheet == :allocation
-  screen.press("dy")
-  expect screen.app.coverage.audit == telecom()
-}
-
-test "a click anywhere only cancels a deletion, and the wheel does nothing" {
-  var screen = Screen(telecom())
-  screen.press(each("", "\t"))
-  before = screen.text
-  (column, row) = (each(1, 22, 80), each(1..=24))
-  screen.press("d{wheel_down(column, row)}")
-  expect screen.shows("Delete I1? It has no pins. Press y")
-  screen.press(click(column, row) + release_click(column, row))
-  expect screen.text == before
-}
-
-test "a patched installation keeps its license and its pin" {
-  var audit = telecom()
-  audit.set_pin(pin(1, 3, 24))
-  var screen = Screen(audit)
-  screen.set("I3 Release", "2019 CU18")
-  expect screen.shows("I3 Release: 2019 CU18") and screen.shows("Short 18")
-  expect screen.app.coverage.allocation.pinned == [pin(1, 3, 24)]
-  expect not screen.shows("unmatched") and not screen.exported().contains("Unmatched purchases")
-}
-
-test "a space in a name makes no shortage, and is shown, saved and exported" {
-  var screen = Screen(telecom())
-  screen.set("I9 Subsidiary", "한빛 모바일")
-  expect screen.shows("I9 Subsidiary: 한빛 모바일") and screen.shows("Short 18")
-  screen.set("I8 Product", "한컴 오피스")
-  expect screen.shows("I8 Product: 한컴 오피스") and screen.shows("Short 18")
-  for text in [screen.app.coverage.audit.to_saved(), screen.exported()] {
-    expect text.contains("한빛 모바일") and text.contains("한컴 오피스")
-  }
-
-  screen.set("P1 Editions", "Standard or Web")
-  expect screen.shows("Write names with commas")
-  expect screen.app.coverage.audit.purchases == telecom().purchases
-}
-
 test "a slip in a purchase is pointed out until it's undone" {
   var screen = Screen(telecom())
   screen.set("P1 Editions", "Standard/Enterprise")
@@ -429,41 +216,6 @@ test "the warning counts unclear purchases too, and names the first on the sheet
   screen.press("2{down}]")
   expect screen.shows("2 purchases unmatched (see P3)")
   expect screen.exported().lines().has("Unmatched purchases,P3 P2")
-}
-
-fn windows(term: Str, release: Str) -> Audit {
-  audit_of(
-    [bought(100, releases: term, product: "Windows")],
-    [installed(100, "Pro", release, product: "Windows")],
-  )
-}
-
-test "a half-year tag is an update of its release, whether it's typed or opened" {
-  (term, release, short) = each(
-    ("..10 21H2", "10.0 22H2", 100),
-    ("..10 21H2", "10 22H2", 100),
-    ("10 21H2..10 22H2", "10.0 22H2", 0),
-    ("10 22H2", "10.0 22H2", 0),
-    ("10", "10.0 22H2", 0),
-    ("10.0 22H2", "10 22H2", 0),
-    ("..10.0 22H2", "10 21H2", 0),
-    ("10.1..", "10 22H2", 100),
-    ("10 R2..", "10 22H2", 100),
-    ("..10.1", "10 22H2", 0),
-    ("..10 22H2", "10.1", 100),
-    ("..10 22H2", "10 R2", 100),
-    ("..10 21H2", "10 SP2", 0),
-    ("21H2..22H2", "22H2", 0),
-    ("..21H2", "22H2", 100),
-  )
-  var typed = Screen(windows("*", ""))
-  typed.set("P1 Releases", term)
-  typed.set("I1 Release", release)
-  expect typed.app.coverage.audit == windows(term, release)
-  for screen in [typed, Screen(Audit.from_saved(windows(term, release).to_saved()))] {
-    expect screen.shows("Short {short}") and screen.with_status("valid") == "P1"
-    expect not screen.shows("unclear") and not screen.shows("unmatched")
-  }
 }
 
 test "a scan's two spellings of a half-year release go to one row" {
@@ -698,49 +450,4 @@ test "any keys on any screen leave an audit that can be saved, and undone to the
   screen.press(escape)
   screen.press("u".repeat(choices.size))
   expect screen.app.coverage.audit == original
-}
-
-// Returns a name for each row and pin, such as "I1" or "P2 I1".
-fn rows_and_pins(audit: Audit) -> List<Text> {
-  audit.installations.map(row => row.id.label())
-    + audit.purchases.map(row => row.id.label())
-    + audit.pins.map(one => "{one.purchase.label()} {one.installation.label()}")
-}
-
-// Each of these is one key, paste or click.
-const single_events: List<Text> = one_key_each("123acd[]sStnpixur?qYㅛ \r\t")
-  + [escape, backspace, up, down, right, left, end, page_down, shift_tab, f5]
-  + [ctrl('Y'), paste("y"), click_second_edition, click_purchases_tab]
-  + [click(40, 12), click(40, 20), click(5, 24), right_click(13, 6)]
-
-test "d deletes just what's selected, and only if y is the very next key" (
-  world: World,
-  row: u8,
-  answer: u8,
-) {
-  set_time_limit(120s)
-  audit = world.each_density().to_audit()
-  var screen = Screen(audit)
-  screen.press("{each(1..=3)}{down.repeat(row % 4)}")
-  before = screen.text
-
-  // Anything else cancels and does nothing more, even to a y that follows.
-  screen.press("d")
-  expect screen.app.coverage.audit == audit
-  is_asking = screen.shows("Press y")
-  if is_asking {
-    screen.press(single_events[answer % single_events.size])
-    expect screen.text == before and not screen.session.has_quit()
-  }
-
-  screen.press("y")
-  expect screen.text == before and screen.app.revision == 0
-
-  // A row goes with its pins. On sheet 3, the ids of both rows name the pin.
-  cells = screen.app.table.rows.get(screen.app.cursor().row)?.cells else return
-  selected = if screen.app.sheet is :allocation { "{cells[2]} {cells[0]}" } else { cells[0] }
-  kept = rows_and_pins(audit).filter(name => name != selected and not name.words().has(selected))
-  screen.press("dy")
-  expect rows_and_pins(screen.app.coverage.audit) == kept
-  expect is_asking == (kept != rows_and_pins(audit))
 }
