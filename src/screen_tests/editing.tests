@@ -1,5 +1,4 @@
 // Typing into a cell or the audit date.
-import ../audit { Audit }
 import ../keys {
   Modifier, backspace, click_purchases_tab, click_second_edition, ctrl, delete, down, end, escape,
   f1, f12, f2, f5, home, insert, left, page_down, page_up, right, shift_tab, up,
