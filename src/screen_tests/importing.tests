@@ -1,7 +1,7 @@
 // Importing a file, from typing its name to applying its preview.
 import ../audit { Audit }
 import ../keys { click_purchases_tab, down, end, escape, page_down }
-import ../samples { purchase_file, sample, scan_file, telecom, windows }
+import ../samples { pin, purchase_file, sample, scan_file, telecom, windows }
 import ./screen { Screen }
 
 test "a file's name can be corrected, and sheet 3 takes no file" {
@@ -124,4 +124,19 @@ test "a reference's leading apostrophes don't count in an import" {
   expect screen.shows("P1 Reference: '21년 계약") and screen.shows("Short 13")
   screen.preview(purchase_file(["21년 계약,{terms},40", "''21년 계약,{terms},40"]))
   expect screen.shows("refused") and screen.shows("Row 3: It repeats")
+}
+
+test "an import that lowers a purchase suspends its pin, until it's undone" {
+  var screen = Screen(telecom(), (160, 40))
+  screen.press("p{down}\r40\r2")
+  screen.preview(purchase_file([
+    `PO-2022-031,SQL Server,Standard,2016..2022,"본사, 한빛모바일",,,30`,
+  ]))
+  expect screen.shows("Shortfall: 18 → 48") and screen.shows("Suspended pins: 0 → 1")
+  expect screen.shows("Rows: 1 changed, 0 added")
+  screen.press("\r3")
+  expect screen.shows("Short 48") and screen.shows("1 pin suspended")
+  expect screen.shows("Pin suspended: more are pinned than were purchased")
+  screen.press("u")
+  expect screen.shows("Short 18") and screen.app.coverage.allocation.pinned == [pin(2, 1, 40)]
 }

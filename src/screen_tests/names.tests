@@ -55,3 +55,18 @@ test "a half-year tag is an update of its release, whether it's typed or opened"
     expect not screen.shows("unclear") and not screen.shows("unmatched")
   }
 }
+
+test "odd spellings of updates and tags are covered by just the right terms" {
+  (term, release, short) = each(
+    ("10 22H2", "10.0 22H2 CU3", 0),
+    ("..10 21H2", "10 Build 19045", 0),
+    ("..10 22H2", "10 R2 21H2", 100),
+    ("2016", "2016 RTM SP2 GA", 0),
+    ("2016 SP2", "2016.0 SP2 LTS", 0),
+    ("15", "15 SP0", 0),
+    ("15", "15 SP", 100),
+    ("15", "15 SP1 N", 100),
+    ("15 SP12..15 SP13", "15 SP12H2", 0),
+  )
+  expect Screen(windows(term, release)).shows("Short {short}")
+}

@@ -1,7 +1,7 @@
 // Setting, changing and removing pins, and the warnings about them.
 import ../audit { Assignment }
-import ../keys { down, right }
-import ../samples { audit_of, bought, installed, pin, sample, with_saved_pins }
+import ../keys { down, escape, right }
+import ../samples { audit_of, bought, installed, pin, sample, telecom, with_saved_pins }
 import ./screen { Screen }
 
 test "a pin is chosen from the purchases that allow the row" {
@@ -49,4 +49,27 @@ test "pins that cost coverage or can't hold are pointed out" {
   audit = sample(pins: [pin(1, 1, 3), pin(3, 2, 1)])
   expect Screen(audit).shows("1 pin suspended, pins cost 3")
   expect Screen(audit).shows("Installed 1,506 Covered 1,501 Short 5")
+}
+
+test "p says why there's nothing to choose from" {
+  (keys, reason) = each(
+    ("2p", "Pin from an installation's row, on sheet 1 or 3."),
+    ("{down.repeat(10)}p", "No purchase allows I11 on the audit date."),
+  )
+  var screen = Screen(telecom())
+  screen.press(keys)
+  expect screen.shows(reason) and screen.app.revision == 0
+}
+
+test "Esc closes the list of purchases, and the keys work as usual after it" {
+  var screen = Screen(telecom())
+  before = screen.text
+  screen.press("p")
+  expect screen.shows("Pin licenses to I1 from")
+  screen.press(escape)
+  expect screen.text == before
+  screen.press("d")
+  expect screen.shows("Delete I1?")
+  screen.press("Yy")
+  expect screen.text == before and screen.app.revision == 0
 }

@@ -1,7 +1,7 @@
 // Adding, copying, moving and sorting rows.
 import ../audit { Audit }
-import ../keys { escape, right, up }
-import ../samples { audit_of, bought, installed, pin, sample }
+import ../keys { down, escape, right, up }
+import ../samples { audit_of, bought, installed, pin, sample, telecom }
 import ./screen { Screen }
 
 test "a copy adds no licenses, and a deleted row comes back with its pins" {
@@ -38,4 +38,38 @@ test "rows are moved and sorted, and the cursor follows its row" {
   expect screen.ids() == "I3 I2 I1"
   screen.press("{right}{right}S")
   expect screen.ids() == "I3 I1 I2" and screen.shows("I1 Count") and screen.shows("Short 26")
+}
+
+test "a sort by expiry puts blanks first, keeps ties in order, and can be undone" {
+  var screen = Screen(telecom())
+  screen.press("2{right.repeat(6)}s")
+  expect screen.ids() == "P1 P2 P4 P7 P3 P5 P6 P8" and screen.shows("Short 18")
+  screen.press("S")
+  expect screen.ids() == "P8 P6 P5 P3 P1 P2 P4 P7" and screen.shows("Short 18")
+  screen.press("uu")
+  expect screen.ids() == "P1 P2 P3 P4 P5 P6 P7 P8"
+}
+
+test "sheet 3's rows can't be added, copied, moved or sorted" {
+  var screen = Screen(telecom())
+  screen.press("3{down}{each("a", "c", "[", "]", "s", "S")}")
+  expect screen.shows("This sheet is calculated. Change the rows of sheets 1 and 2.")
+  screen.press("u")
+  expect screen.shows("There's nothing to undo.")
+}
+
+test "an empty sheet says so, and the keys that need a row do nothing" {
+  (sheet, message) = each(
+    ("1", "No installations yet."),
+    ("2", "No purchases yet."),
+    ("3", "No license covers an installation yet."),
+  )
+  var screen = Screen(audit_of([], []))
+  screen.press(sheet)
+  before = screen.text
+  expect screen.shows(message)
+  screen.press(each("c", "d", "]", "s", "p", "\r"))
+  expect screen.text == before and screen.app.revision == 0
+  screen.press("n")
+  expect screen.shows("Every installation is covered.")
 }
