@@ -3,23 +3,13 @@
 
 That shows its real speed, and that the limits in package.stet let it read the file.
 """
-import fcntl
-import json
-import os
-import pty
-import select
-import struct
-import subprocess
 import sys
-import termios
-import time
 from pathlib import Path
+
+from terminal import END, REDRAW, read_audit, start
 
 PRODUCTS = int(sys.argv[1]) if len(sys.argv) > 1 else 200
 LINES, ROWS = 200_000, PRODUCTS * 10
-
-# Otherwise only the characters that change are sent.
-REDRAW = "\x0c"
 
 scan = "Host,Product,Edition,Release,Subsidiary\r\n" + "".join(
     f"pc{n},한컴 오피스 {n % PRODUCTS},Standard,2016 SP2,한빛 계열사 {n // PRODUCTS % 10}\r\n"
@@ -29,37 +19,19 @@ Path("scan.csv").write_bytes(scan.encode("utf-8-sig"))
 Path("KOREAN.CSV").write_bytes(scan.encode("cp949"))
 Path("bad.csv").write_bytes(scan.replace("2016 SP2", "2016+").encode())
 
-keyboard, terminal = pty.openpty()
-fcntl.ioctl(terminal, termios.TIOCSWINSZ, struct.pack("4H", 24, 80, 0, 0))
-program = subprocess.Popen([os.environ["PROGRAM"], "audit.json"], stdin=terminal, stdout=terminal)
-os.close(terminal)
-
-
-def press(step, keys, expected):
-    started, output = time.monotonic(), b""
-    os.write(keyboard, keys.encode())
-    while expected.encode() not in output:
-        assert select.select([keyboard], [], [], 60)[0], f"{step}: {expected} didn't show"
-        output += os.read(keyboard, 65536)
-    print(f"{step}: {time.monotonic() - started:.2f} s")
-
 
 def saved_counts():
-    return [row["count"] for row in json.loads(Path("audit.json").read_bytes())["installations"]]
+    return [row["count"] for row in read_audit()["installations"]]
 
 
-try:
-    press("open", "", "Short 0")
-    press("another encoding", "iKOREAN.CSV\r", "CSV UTF-8")
-    press("every line bad", "\ribad.csv\r", "problems")
-    press("the last problem", "\x1b[F" + REDRAW, f"Row {LINES + 1} (Release)")
-    press("preview", "\riscan.csv\r", f"Shortfall: 0 → {LINES:,}")
+with start(shows="Short 0") as program:
+    program.press("another encoding", "iKOREAN.CSV\r", "CSV UTF-8")
+    program.press("every line bad", "\ribad.csv\r", "problems")
+    program.press("the last problem", END + REDRAW, f"Row {LINES + 1} (Release)")
+    program.press("preview", "\riscan.csv\r", f"Shortfall: 0 → {LINES:,}")
     assert not Path("audit.json").exists()
-    press("apply", "\r", f"Short {LINES:,}")
+    program.press("apply", "\r", f"Short {LINES:,}")
     assert saved_counts() == [LINES // ROWS] * ROWS
-    press("import again", "iscan.csv\r", "Nothing would")
-    press("undo", "u" + REDRAW, "Short 0")
+    program.press("import again", "iscan.csv\r", "Nothing would")
+    program.press("undo", "u" + REDRAW, "Short 0")
     assert saved_counts() == []
-finally:
-    program.kill()
-    program.wait()

@@ -4,14 +4,10 @@
 The audit is outside the working folder, as it would be on a team's shared disk. That takes the
 real program, since it's the limits in package.stet that decide whether a link is followed.
 """
-import fcntl
 import json
-import os
-import pty
-import struct
-import subprocess
-import termios
 from pathlib import Path
+
+from terminal import start
 
 # Each case is a link in the working folder, its target, and the name that the auditor gives.
 CASES = [
@@ -26,22 +22,10 @@ for number, (link, target, given) in enumerate(CASES):
     audit.write_text('{"date": "2027-01-07"}')
     (work / link).symlink_to(target)
 
-    keyboard, terminal = pty.openpty()
-    fcntl.ioctl(terminal, termios.TIOCSWINSZ, struct.pack("4H", 24, 80, 0, 0))
-    command = [os.path.abspath(os.environ["PROGRAM"]), given]
-    program = subprocess.Popen(command, stdin=terminal, stdout=terminal, cwd=work)
-    os.close(terminal)
-    try:
-        output = b""
-        while b"Audit date" not in output:
-            output += os.read(keyboard, 65536)
-        os.write(keyboard, b"t2027-01-08\rxxq")
-        while os.read(keyboard, 65536):
-            pass
-    except OSError:
-        pass  # On Linux, this is how a read says that the program has closed the terminal.
+    with start(given, folder=work) as program:
+        program.press("edit and export twice", "t2027-01-08\rxx", "Exported")
+        assert program.quit() == 0, given
 
-    assert program.wait(60) == 0, given
     assert json.loads(audit.read_text())["date"] == "2027-01-08" and (work / link).is_symlink()
     assert (work / "evidence-2027-01-08.csv").exists()
     assert (work / "evidence-2027-01-08-2.csv").exists()
