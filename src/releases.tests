@@ -313,3 +313,15 @@ test "a term reads back from its text" {
 test "a stray dot doesn't change a range when it's saved" {
   expect "{ReleaseTerm.read("1. ..") else panic("that's a term")}" == "1.."
 }
+
+// Nobody writes these on purpose, but a saved audit may have them.
+test "an update is found from the end, so an odd spelling has just one meaning" {
+  expect permits("8", each("8 SP.2", "8 SP1U", "8 SP1U2", "8 SP1R 22H2", "8.22H2", "8 0 RTM"))
+  expect not permits("8", each("8 SP1_2", "8 SP1.N", "8 SP1한", "8 U 22H2", "8 RTM 2", "8 SP12H2"))
+  expect permits("8 SP", "8 SP12H2") and key_of("8 U0") == key_of("8 U0.0")
+}
+
+test "anything with the shape of a half-year tag may follow a number" {
+  expect Release.read(each("10 22H2", "10 22H3", "10 1.H2", "XP 0"))?.is_clear() == true
+  expect Release.read(each("10 22G2", "10 122H2", "10 22 H2", "XP 22H2"))?.is_clear() == false
+}

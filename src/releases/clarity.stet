@@ -2,16 +2,10 @@
 // saved audit may have it.
 part of releases
 
-// The words that vendors put beside a release's number, apart from single letters. Any other word
-// might be "older" or 이하, so this lists what's safe and not what isn't.
-const tags: List<Text> = [
-  "alpha", "beta", "build", "cc", "cs", "cu", "esr", "fp", "ga", "lts", "ltsb", "ltsc", "patch",
-  "preview", "rc", "release", "rtm", "se", "sp", "sr", "update", "vp",
-]
-
-// The x of 8.x is a wildcard.
-fn is_tag(word: Str) -> Bool {
-  (word.size == 1 and word != "x") or tags.any(tag => tag == word)
+// Any other word beside a number might be "older" or 이하, so this takes only what's known to be
+// safe.
+fn may_stand_beside_number(word: Str) -> Bool {
+  is_lone_letter(word) or role_of(word) is not :unknown
 }
 
 // A name such as XP or 네오. Korean joins its words for a range to the name, as in XP이하. A
@@ -25,40 +19,47 @@ fn is_name(word: Str) -> Bool {
 }
 
 // Returns true if a second number starts after a gap, as in "2016 2019" but not in "Update 2".
-fn has_second_number(key: Str) -> Bool {
-  chunks = unicode.split_where(key, c => c is ' ' | '-').filter(chunk => not chunk.is_empty())
+// Anything with the shape of a half-year tag is let through.
+fn has_second_number(folded: Str) -> Bool {
+  chunks = unicode.split_where(folded, c => c is ' ' | '-').filter(chunk => not chunk.is_empty())
   for at in 1..chunks.size {
     (before, chunk) = (chunks[at - 1], chunks[at])
-    is_half_year = chunk.size == 4 and chunk[2] == 'h'  // as in 10 22H2
-    if chunk[0].is_digit() and not is_half_year and before.bytes.any(byte => byte.is_digit()) {
-      return true
-    }
+    is_number = chunk[0].is_digit() and not has_half_year_shape(chunk)
+    if is_number and before.bytes.any(byte => byte.is_digit()) { return true }
   }
 
   false
 }
 
-fn is_year(part: Part) -> Bool {
-  part.0 == 4 and (part.1.starts_with("19") or part.1.starts_with("20"))
+fn Token.is_year(self) -> Bool {
+  digits = @significant_digits()
+  @kind is :number and digits.size == 4 and (digits.starts_with("19") or digits.starts_with("20"))
+}
+
+// The first word is a name unless it has a number, as in CS6.
+fn starts_with_name(tokens: [Token]) -> Bool {
+  next = tokens[1..].first_where(token => not token.is_zero()) else return true
+  next.kind is :word
 }
 
 // Returns false if this may have been meant as a range, a list or a wildcard. Words that are joined
 // by _ are taken as they stand, so every release has a spelling that's clear.
 pub fn Release.is_clear(self) -> Bool {
   if @spelling.has('_') and not @spelling.has(' ') { return true }
-  key = unicode.name_key(@spelling)
-  spelled = split_parts(key) else panic("a release's spelling has been read before")
+  folded = unicode.name_key(@spelling)
+  tokens = tokenize(folded) else panic("a release's spelling has been read before")
 
   // 2016.2019 is a range that lacks a dot.
-  if spelled is [first, second, ..] and is_year(first) and is_year(second) { return false }
-  for at, (_, word) in spelled {
-    if not is_word_at(spelled, at) { continue }
-    is_named = at == 0 and (spelled.size == 1 or is_word_at(spelled, 1))
-    is_known = if is_named { is_name(word) } else { is_tag(word) }
+  if tokens is [first, second, ..] and first.is_year() and second.is_year() { return false }
+  for at, token in tokens {
+    if token.kind is not :word { continue }
+    word = token.text
+    is_named = at == 0 and starts_with_name(tokens)
+    is_known = if is_named { is_name(word) } else { may_stand_beside_number(word) }
 
     // A word that's repeated, as in CS5-CS6, starts another release.
-    if not is_known or spelled[..at].has(spelled[at]) { return false }
+    if not is_known or tokens[..at].any(earlier => earlier.text == word) { return false }
   }
 
-  not has_second_number(key)
+  not has_second_number(folded)
 }

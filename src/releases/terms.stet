@@ -117,7 +117,7 @@ pub spec fn is_in_span(release: Release, span: Span) -> Bool {
   match span {
     :exactly(named) => parts == named.parts or is_update_of(release, named)
     :range(oldest, newest) => parts.size > 0
-      and parts[0].0 > 0
+      and parts[0].rank >= lowest_number_rank
       and (if oldest is some(bound) {
         parts == bound.parts or is_older(bound.parts, parts)
       } else {
