@@ -21,6 +21,17 @@ type Version { audit: Frozen<Audit>, sheet: Sheet, cursor: Cursor }
 
 pub data Notice { text: Text, is_problem: Bool = false }
 
+// What's open, and so takes the keys.
+pub type Mode =
+  | browsing
+  // The cursor stays where it is until this is entered or dropped.
+  | typing(Entry)
+  | choosing_pin(PinChoice)
+  | naming_import(file_name: Text)
+  | previewing_import(Import)
+  | confirming_deletion(Deletion)
+  | showing_help
+
 // The state is copied at every key, so its large parts are Frozen.
 pub type App {
   pub readonly coverage: Frozen<Coverage>,
@@ -31,12 +42,7 @@ pub type App {
   pub readonly explanation: Frozen<Explanation>? = none,
   // One for each sheet. Its row is 0 if the sheet is empty.
   cursors: [Cursor; 3] = [Cursor {}; 3],
-  // What's being typed. The cursor stays where it is until this is entered or dropped.
-  pub entry: Entry? = none,
-  pub pin_choice: PinChoice? = none,
-  pub pending_import: Import? = none,
-  pub readonly pending_deletion: Deletion? = none,
-  pub is_showing_help: Bool = false,
+  pub mode: Mode = :browsing,
   // Shown until the next key.
   pub notice: Notice? = none,
   // Goes up whenever the audit changes.
@@ -73,15 +79,24 @@ pub fn App.cursor(self) -> Cursor { @cursors[Int(@sheet)] }
 
 pub fn App.has_rows(self) -> Bool { not @table.rows.is_empty() }
 
+pub fn App.is_typing(self) -> Bool { @mode is :typing(_) }
+
+// Cancels whatever is open.
+pub fn App.close(edit self) {
+  claim @coverage.audit == old @coverage.audit
+
+  @mode = :browsing
+}
+
 pub fn App.open_sheet(edit self, sheet: Sheet) {
-  if @entry is not none { return }
+  if @is_typing() { return }
   @sheet = sheet
   @table = Frozen.of(sheet.tabulate(@coverage.value))
   @go_to_row(@cursor().row)
 }
 
 pub fn App.select_row(edit self, row: Int) {
-  if @entry is none and row != @cursor().row { @go_to_row(row) }
+  if not @is_typing() and row != @cursor().row { @go_to_row(row) }
 }
 
 // The cursor stops at the edges of the table.
@@ -91,7 +106,7 @@ fn App.go_to_row(edit self, row: Int) {
 }
 
 pub fn App.select_column(edit self, column: Int) {
-  if @entry is not none { return }
+  if @is_typing() { return }
   @cursors[Int(@sheet)].column = column.clamp(0, @table.headings.size - 1)
 }
 

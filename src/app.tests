@@ -8,7 +8,7 @@ fn sample() -> App {
 
 fn App.type_count(edit self, count: Int) {
   @edit_cell()
-  if edit @entry is some(entry) { entry.draft = "{count}" }
+  if edit @mode is :typing(entry) { entry.draft = "{count}" }
   @enter()
 }
 
@@ -103,7 +103,7 @@ test "each action changes the selected row and no other" (is_purchases: Bool, ac
       }
       :add | :duplicate => {
         if action is :add { app.add_row() } else { app.copy_row() }
-        app.entry = none
+        app.close()
         model.insert(at + 1, (next_id, 0))
       }
       :delete => {
@@ -152,7 +152,7 @@ test "a pin is for the selected row, and starts from what's pinned there" {
   app.select_row(1)
   app.start_pin()
   app.choose_pin()
-  expect app.entry?.title == "Pin from P1 to I2" and app.entry?.draft == "3"
+  expect app.mode is :typing(entry) and entry.title == "Pin from P1 to I2" and entry.draft == "3"
 }
 
 test "the next shortage is each short row in turn" {

@@ -25,32 +25,32 @@ pub fn App.edit_cell(edit self) {
   if not @has_rows() { return }
   if @sheet is :allocation and LinkColumn.all[@cursor().column] is :pinned { return @start_pin() }
   hint = @hint(@cursor().column) else return @warn(cells.calculated)
-  @entry = Entry { target: :cell, title: @cell_name(), hint, draft: @cell_text() }
+  @mode = :typing(Entry { target: :cell, title: @cell_name(), hint, draft: @cell_text() })
 }
 
 pub fn App.edit_date(edit self) {
-  @entry = Entry {
+  @mode = :typing(Entry {
     target: :audit_date,
     title: "Audit date",
     hint: "The day on which licenses have to be valid, as 2027-01-07",
     draft: "{@coverage.audit.date}",
-  }
+  })
 }
 
 // Applies the entry. If it's refused, it stays open to be corrected.
 pub fn App.enter(edit self) {
-  entry = @entry else return
+  :typing(entry) = @mode else return
   audit = @with_entry(entry) catch refusal { return @warn(refusal.message) }
-  @entry = none
+  @close()
   @change_to(audit)
 }
 
 // Applies the entry, and starts on the cell to its right if that can be edited.
 pub fn App.enter_and_go_on(edit self) {
-  is_cell = @entry?.target == :cell
+  is_cell = @mode is :typing(entry) and entry.target is :cell
   @enter()
   next = @cursor().column + 1
-  if is_cell and @entry is none and next < @table.headings.size and @hint(next) is not none {
+  if is_cell and not @is_typing() and next < @table.headings.size and @hint(next) is not none {
     @select_column(next)
     @edit_cell()
   }

@@ -3,17 +3,17 @@ part of app
 
 // The auditor types the file's name, and then sees its preview. Both are dialogs, so the audit
 // can't change in between.
-pub data Import { file_name: Text = "", preview: Frozen<Preview>? = none }
+pub data Import { file_name: Text, preview: Frozen<Preview> }
 
 pub fn App.start_import(edit self) {
   if @sheet is :allocation { return @warn(calculated_sheet) }
-  @pending_import = Import {}
+  @mode = :naming_import("")
 }
 
 pub fn App.preview_import(edit self, file_name: Str, bytes: [u8]) {
   claim @coverage.audit == old @coverage.audit
 
-  @pending_import = none
+  @close()
   shown = match @sheet {
     :installations => preview.of_scan(@coverage.value, bytes)
     :purchases => preview.of_purchases(@coverage.value, bytes)
@@ -24,21 +24,21 @@ pub fn App.preview_import(edit self, file_name: Str, bytes: [u8]) {
     return @tell("Nothing would change: the sheet already agrees with {file_name}.")
   }
 
-  @pending_import = Import { file_name, preview: Frozen.of(shown) }
+  @mode = :previewing_import(Import { file_name, preview: Frozen.of(shown) })
 }
 
 // If the file was refused, this just closes its list of problems.
 pub fn App.apply_import(edit self) {
-  claim @coverage.audit == ((old @pending_import)?.preview?.audit else old @coverage.audit)
+  claim @coverage.audit
+    == if old @mode is :previewing_import(shown) {
+      shown.preview.audit else old @coverage.audit
+    } else {
+      old @coverage.audit
+    }
 
-  pending = @pending_import.take() else return
-  audit = pending.preview?.audit else return
+  :previewing_import(pending) = copy @mode else return
+  @close()
+  audit = pending.preview.audit else return
   @change_to(audit)
   @tell("Imported {pending.file_name}. Press u to undo.")
-}
-
-pub fn App.cancel_import(edit self) {
-  claim @coverage.audit == old @coverage.audit
-
-  @pending_import = none
 }

@@ -25,11 +25,11 @@ fn App.offer_purchases(edit self, row: Installation) {
     return @warn("No purchase allows {row.id.label()} on the audit date.")
   }
 
-  @pin_choice = PinChoice { installation: row.id, options }
+  @mode = :choosing_pin(PinChoice { installation: row.id, options })
 }
 
 pub fn App.choose_pin(edit self) {
-  choice = @pin_choice.take() else return
+  :choosing_pin(choice) = @mode else return
   (installation, purchase) = (choice.installation, choice.options[choice.selected].purchase)
   link = @coverage.links.first_where(
     link => link.installation == installation and link.purchase == purchase
@@ -39,12 +39,12 @@ pub fn App.choose_pin(edit self) {
 
 // If there's no pin yet, this suggests fixing what's assigned now.
 fn App.edit_pin(edit self, link: Link) {
-  @entry = Entry {
+  @mode = :typing(Entry {
     target: :pin(link),
     title: "Pin from {link.purchase.label()} to {link.installation.label()}",
     hint: "How many of these licenses have to stay on this row, or 0 for no pin",
     draft: "{if link.pinned > 0 { link.pinned } else { link.licenses }}",
-  }
+  })
 }
 
 // A pin that wouldn't hold is refused, since it would also suspend the others on its row. One can
@@ -66,9 +66,9 @@ fn App.ask_to_remove_pin(edit self) {
   // allow(slow-guard): it runs once for each edit.
   audit.set_pin(Assignment { purchase: link.purchase, installation: link.installation, count: 0 })
   if audit.pins.size == @coverage.audit.pins.size { return @warn("This row has no pin to remove.") }
-  @pending_deletion = Deletion {
+  @mode = :confirming_deletion(Deletion {
     question: "Delete the pin from {link.purchase.label()} to {link.installation.label()}?",
     audit: Frozen.of(audit),
     notice: "Removed the pin.",
-  }
+  })
 }

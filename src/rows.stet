@@ -55,17 +55,18 @@ pub fn App.ask_to_delete(edit self) {
   lost = @coverage.audit.pins.size - audit.pins.size
   with_pins = if lost > 0 { " and its {lost.with_noun("pin", "pins")}" } else { "" }
   subject = "{@table.rows[at].cells[0]}{with_pins}"
-  @pending_deletion = Deletion {
+  @mode = :confirming_deletion(Deletion {
     question: if lost > 0 { "Delete {subject}?" } else { "Delete {subject}? It has no pins." },
     audit: Frozen.of(audit),
     notice: "Deleted {subject}.",
-  }
+  })
 }
 
 pub fn App.answer_deletion(edit self, is_confirmed: Bool) {
   claim is_confirmed or @coverage.audit == old @coverage.audit
 
-  deletion = @pending_deletion.take() else return
+  :confirming_deletion(deletion) = copy @mode else return
+  @close()
   if not is_confirmed { return }
   @change_to(deletion.audit.value)
   @tell("{deletion.notice} Press u to undo.")

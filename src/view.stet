@@ -31,15 +31,18 @@ pub fn show(edit app: App, export: fn(edit App), read_csv: fn(Str) -> List<u8> f
   sheet_tabs(edit app)
   ui.separator()
   grid.show(edit app)
-  if app.entry is none { cell_bar(app) } else { entry_bar(edit app) }
+  if app.is_typing() { entry_bar(edit app) } else { cell_bar(app) }
   explanation_panel(app)
-  if app.entry is none { shortcuts(edit app, export) }
+  if not app.is_typing() { shortcuts(edit app, export) }
   status_line(app)
-  pin_dialog(edit app)
-  file_dialog(edit app, read_csv)
-  preview_dialog(edit app)
-  deletion_question(edit app)
-  if app.is_showing_help { help_dialog(edit app) }
+  match app.mode {
+    :browsing | :typing(_) => {}
+    :choosing_pin(_) => pin_dialog(edit app)
+    :naming_import(_) => file_dialog(edit app, read_csv)
+    :previewing_import(_) => preview_dialog(edit app)
+    :confirming_deletion(_) => deletion_question(edit app)
+    :showing_help => help_dialog(edit app)
+  }
 }
 
 fn shortcuts(edit app: App, export: fn(edit App)) {
@@ -58,7 +61,7 @@ fn shortcuts(edit app: App, export: fn(edit App)) {
   if ui.is_pressed(:char('r')) { app.redo() }
   if ui.is_pressed(:char('i')) { app.start_import() }
   if ui.is_pressed(:char('x')) { export(edit app) }
-  if ui.is_pressed(:char('?')) { app.is_showing_help = true }
+  if ui.is_pressed(:char('?')) { app.mode = :showing_help }
   if ui.is_pressed(:char('q')) { ui.quit() }
 }
 
@@ -77,7 +80,7 @@ fn show_line(line: Line) {
 }
 
 fn pin_dialog(edit app: App) {
-  edit choice = app.pin_choice else return
+  :choosing_pin(choice) = edit app.mode else return
   var is_chosen = false, is_canceled = false
   title = "Pin licenses to {choice.installation.label()} from"
   ui.dialog("pin", title, width: :percent(90), () => {
@@ -98,23 +101,22 @@ fn pin_dialog(edit app: App) {
   })
 
   if is_chosen { app.choose_pin() }
-  if is_canceled { app.pin_choice = none }
+  if is_canceled { app.close() }
 }
 
 fn file_dialog(edit app: App, read_csv: fn(Str) -> List<u8> fails Refusal) {
   title = "Import into {app.sheet.title}"
-  edit pending = app.pending_import else return
-  if pending.preview is not none { return }
+  :naming_import(typed) = edit app.mode else return
   var is_entered = false, is_canceled = false
   ui.dialog("import", title, width: :percent(90), () => {
     ui.text("The name of a .csv file in the working folder:")
-    is_entered = ui.text_input("file", edit pending.file_name)
+    is_entered = ui.text_input("file", edit typed)
     is_canceled = ui.is_pressed(:escape)
     ui.label("Enter ok  Esc cancel", style: Style { dim: true })
   })
 
-  name: Text = pending.file_name.trim()
-  if is_canceled { app.cancel_import() }
+  name: Text = typed.trim()
+  if is_canceled { app.close() }
   if is_entered {
     bytes = read_csv(name) catch refusal { return app.warn(refusal.message) }
     app.preview_import(name, bytes)
@@ -122,8 +124,8 @@ fn file_dialog(edit app: App, read_csv: fn(Str) -> List<u8> fails Refusal) {
 }
 
 fn preview_dialog(edit app: App) {
-  pending = app.pending_import else return
-  shown = pending.preview else return
+  :previewing_import(pending) = app.mode else return
+  shown = pending.preview
   var is_entered = false, is_canceled = false
   ui.dialog("preview", "Import {pending.file_name}", width: :fill, height: :fill, () => {
     for line in shown.summary { show_line(line) }
@@ -135,13 +137,13 @@ fn preview_dialog(edit app: App) {
   })
 
   if is_entered { app.apply_import() }
-  if is_canceled { app.cancel_import() }
+  if is_canceled { app.close() }
 }
 
 // The next key or click is the answer, and only Ctrl-C goes any further. This fills the screen,
 // since a dialog isn't told of a click outside it.
 fn deletion_question(edit app: App) {
-  deletion = app.pending_deletion else return
+  :confirming_deletion(deletion) = app.mode else return
   var is_confirmed: Bool? = none
   ui.intercept_keys(event => {
     is_confirmed = event is :key(:char('y'), :plain)
@@ -200,9 +202,7 @@ fn help_dialog(edit app: App) {
 
     ui.label("")
     ui.label("Red rows are short. Yellow ones are covered, but compete with those.")
-    if ui.is_pressed(:escape, help: "close") or ui.is_pressed(:char('?')) {
-      app.is_showing_help = false
-    }
+    if ui.is_pressed(:escape, help: "close") or ui.is_pressed(:char('?')) { app.close() }
 
     ui.key_help()
   })
@@ -217,7 +217,7 @@ table empty_sheet(sheet: Sheet) -> Str {
 fn status_line(app: App) {
   if app.notice is some(notice) {
     ui.text(notice.text, style: Style { color: if notice.is_problem { :red } else { :green } })
-  } else if app.entry is some(entry) {
+  } else if app.mode is :typing(entry) {
     ui.label(entry.hint, style: Style { dim: true })
   } else {
     ui.label(
@@ -292,7 +292,7 @@ fn moves_along_text(event: tui.Event) -> Bool {
 }
 
 fn entry_bar(edit app: App) {
-  edit entry = app.entry else return
+  :typing(entry) = edit app.mode else return
   var is_entered = false, is_tabbed = false
   ui.intercept_keys(event => {
     // As in a spreadsheet, typing replaces the old value, until the auditor starts to amend it.
@@ -316,7 +316,7 @@ fn entry_bar(edit app: App) {
 
   // Nothing else may take the focus while there's an entry.
   if not ui.has_focus("entry") { ui.focus("entry") }
-  if ui.is_pressed(:escape) { app.entry = none }
+  if ui.is_pressed(:escape) { app.close() }
   if is_entered { app.enter() }
   if is_tabbed { app.enter_and_go_on() }
 }

@@ -93,13 +93,13 @@ test "a click or an arrow can't move an entry to another cell" {
 test "Tab goes on to the next cell, and stops after the last" {
   var screen = Screen(sample())
   screen.press("\r\tEnt\t2022\t미디어\t7\t")
-  expect screen.shows("I1 DB Ent 2022 미디어 7") and screen.app.entry is none
+  expect screen.shows("I1 DB Ent 2022 미디어 7") and screen.app.mode is :browsing
 }
 
 test "a calculated cell can't be edited" {
   var screen = Screen(sample())
   screen.press("{right.repeat(6)}\r")
-  expect screen.shows("filled in for you") and screen.app.entry is none
+  expect screen.shows("filled in for you") and screen.app.mode is :browsing
 }
 
 test "the audit date decides which licenses count, and changes can be undone and redone" {

@@ -8,7 +8,7 @@ test "a file's name can be corrected, and sheet 3 takes no file" {
   var screen = Screen(sample())
   screen.files["in.csv"] = scan_file(["OS,,,,1"])
   screen.press("3i")
-  expect screen.shows("This sheet is calculated") and screen.app.pending_import is none
+  expect screen.shows("This sheet is calculated") and screen.app.mode is :browsing
   screen.press("1iin.cs\r")
   expect screen.shows("no such file")
   screen.press("v \r")

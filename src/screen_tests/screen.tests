@@ -66,7 +66,10 @@ pub fn Screen.used(edit self) -> Text {
 // Runs of spaces count as one.
 pub fn Screen.shows(self, wanted: Str) -> Bool { @text.words().list().join(" ").contains(wanted) }
 
-pub fn Screen.draft(self) -> Text { @app.entry?.draft else panic("no entry is open") }
+pub fn Screen.draft(self) -> Text {
+  :typing(entry) = @app.mode else panic("no entry is open")
+  entry.draft
+}
 
 // Returns the ids on the sheet that's showing, in order.
 pub fn Screen.ids(self) -> Text { @app.table.rows.map(row => row.cells[0]).join(" ") }
