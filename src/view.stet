@@ -1,7 +1,9 @@
-// What the screen shows, and what each key does.
+// What the main screen shows, and what each key does there.
+part dialogs
+
 import extra/term_ui as ui
 import extra/tui { Style }
-import ./app { App }
+import ./app { App, Import, PinChoice }
 import ./cells { Refusal }
 import ./coverage { Coverage }
 import ./explain { Line }
@@ -35,14 +37,7 @@ pub fn show(edit app: App, export: fn(edit App), read_csv: fn(Str) -> List<u8> f
   explanation_panel(app)
   if not app.is_typing() { shortcuts(edit app, export) }
   status_line(app)
-  match app.mode {
-    :browsing | :typing(_) => {}
-    :choosing_pin(_) => pin_dialog(edit app)
-    :naming_import(_) => file_dialog(edit app, read_csv)
-    :previewing_import(_) => preview_dialog(edit app)
-    :confirming_deletion(_) => deletion_question(edit app)
-    :showing_help => help_dialog(edit app)
-  }
+  open_dialog(edit app, read_csv)
 }
 
 fn shortcuts(edit app: App, export: fn(edit App)) {
@@ -77,135 +72,6 @@ fn explanation_panel(app: App) {
 
 fn show_line(line: Line) {
   ui.text(line.text, style: Style { ..tone_style(line.tone), bold: line.is_heading })
-}
-
-fn pin_dialog(edit app: App) {
-  :choosing_pin(choice) = edit app.mode else return
-  var is_chosen = false, is_canceled = false
-  title = "Pin licenses to {choice.installation.label()} from"
-  ui.dialog("pin", title, width: :percent(90), () => {
-    (options, selected) = (choice.options, choice.selected)
-    choice.selected = ui.list(
-      "purchases",
-      options.size,
-      selected,
-      height: :fixed(min(options.size, 10)),
-      at => {
-        ui.label(options[at].description, style: Style { reverse: at == selected })
-      },
-    )
-
-    is_chosen = ui.is_pressed(:enter, help: "choose")
-    is_canceled = ui.is_pressed(:escape, help: "cancel")
-    ui.key_help()
-  })
-
-  if is_chosen { app.choose_pin() }
-  if is_canceled { app.close() }
-}
-
-fn file_dialog(edit app: App, read_csv: fn(Str) -> List<u8> fails Refusal) {
-  title = "Import into {app.sheet.title}"
-  :naming_import(typed) = edit app.mode else return
-  var is_entered = false, is_canceled = false
-  ui.dialog("import", title, width: :percent(90), () => {
-    ui.text("The name of a .csv file in the working folder:")
-    is_entered = ui.text_input("file", edit typed)
-    is_canceled = ui.is_pressed(:escape)
-    ui.label("Enter ok  Esc cancel", style: Style { dim: true })
-  })
-
-  name: Text = typed.trim()
-  if is_canceled { app.close() }
-  if is_entered {
-    bytes = read_csv(name) catch refusal { return app.warn(refusal.message) }
-    app.preview_import(name, bytes)
-  }
-}
-
-fn preview_dialog(edit app: App) {
-  :previewing_import(pending) = app.mode else return
-  shown = pending.preview
-  var is_entered = false, is_canceled = false
-  ui.dialog("preview", "Import {pending.file_name}", width: :fill, height: :fill, () => {
-    for line in shown.summary { show_line(line) }
-    ui.separator()
-    ui.scroll_list("details", shown.details.size, at => show_line(shown.details[at]))
-    (is_entered, is_canceled) = (ui.is_pressed(:enter), ui.is_pressed(:escape))
-    keys = if shown.audit is none { "Esc close" } else { "Enter apply  Esc cancel" }
-    ui.label("{keys}  ↑ ↓ scroll", style: Style { dim: true })
-  })
-
-  if is_entered { app.apply_import() }
-  if is_canceled { app.close() }
-}
-
-// The next key or click is the answer, and only Ctrl-C goes any further. This fills the screen,
-// since a dialog isn't told of a click outside it.
-fn deletion_question(edit app: App) {
-  :confirming_deletion(deletion) = app.mode else return
-  var is_confirmed: Bool? = none
-  ui.intercept_keys(event => {
-    is_confirmed = event is :key(:char('y'), :plain)
-    event is not :key(:char('c'), :ctrl)
-  })
-
-  ui.overlay(:top_left, width: :fill, height: :fill, () => {
-    ui.on_event(event => {
-      if event is :mouse(mouse) and mouse.act is :press(_) { is_confirmed = false }
-      true
-    })
-
-    totals(app.coverage.value)
-    ui.separator()
-    ui.text(deletion.question, style: Style { color: :yellow, bold: true })
-    ui.text("Press y to delete, or any other key to cancel.")
-    ui.label("")
-    for column, cell in app.table.rows[app.cursor().row].cells {
-      heading = app.table.headings[column]
-      ui.row(() => {
-        ui.label(heading.title, style: Style { dim: true }, width: :fixed(14))
-        ui.label(heading.kind.display(cell), width: :fill)
-      })
-    }
-  })
-
-  if is_confirmed is some(answer) { app.answer_deletion(is_confirmed: answer) }
-}
-
-const key_guide: List<(Text, Text)> = [
-  ("1 2 3", "installations, purchases, allocation"),
-  ("arrows", "move, as do Page Up, Page Down, Home and End"),
-  ("Enter", "edit the cell: type to replace it, or press ← to amend it"),
-  ("a  c  d", "add, copy or delete a row (on sheet 3, d removes a pin)"),
-  ("y", "confirm the deletion after d (any other key cancels)"),
-  ("[  ]", "move the row up or down"),
-  ("s  S", "sort by this column, up or down"),
-  ("t", "set the audit date"),
-  ("n", "go to the next shortage"),
-  ("Tab", "enlarge and scroll the explanation, or go back"),
-  ("p", "pin licenses to this installation"),
-  ("i", "import a .csv file into sheet 1 or 2"),
-  ("x", "export the evidence to the working folder"),
-  ("u  r", "undo or redo"),
-  ("q", "quit (every change is saved as it's made)"),
-]
-
-fn help_dialog(edit app: App) {
-  ui.dialog("help", "Keys", width: :fixed(74), () => {
-    for (keys, meaning) in key_guide {
-      ui.row(() => {
-        ui.label(keys, style: Style { bold: true }, width: :fixed(10))
-        ui.label(meaning)
-      })
-    }
-
-    ui.label("")
-    ui.label("Red rows are short. Yellow ones are covered, but compete with those.")
-    if ui.is_pressed(:escape, help: "close") or ui.is_pressed(:char('?')) { app.close() }
-
-    ui.key_help()
-  })
 }
 
 table empty_sheet(sheet: Sheet) -> Str {
