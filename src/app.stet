@@ -27,7 +27,7 @@ pub type Mode =
   // The cursor stays where it is until this is entered or dropped.
   | typing(Entry)
   | choosing_pin(PinChoice)
-  | naming_import(file_name: Text)
+  | naming_import(sheet: InputSheet, file_name: Text)
   | previewing_import(Import)
   | confirming_deletion(Deletion)
   | showing_help

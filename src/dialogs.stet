@@ -18,7 +18,7 @@ fn open_dialog(edit app: App, read_csv: fn(Str) -> List<u8> fails Refusal) {
       :canceled => app.close()
       :waiting => {}
     }
-    :naming_import(typed) => match file_dialog(app.sheet, edit typed) {
+    :naming_import(_, typed) => match file_dialog(app.sheet, edit typed) {
       :confirmed => {
         name: Text = typed.trim()
         bytes = read_csv(name) catch refusal { return app.warn(refusal.message) }

@@ -6,18 +6,18 @@ part of app
 pub data Import { file_name: Text, preview: Frozen<Preview> }
 
 pub fn App.start_import(edit self) {
-  if @sheet is :allocation { return @warn(calculated_sheet) }
-  @mode = :naming_import("")
+  sheet = @sheet_to_change() else return
+  @mode = :naming_import(sheet, "")
 }
 
 pub fn App.preview_import(edit self, file_name: Str, bytes: [u8]) {
   claim @coverage.audit == old @coverage.audit
 
+  :naming_import(sheet, _) = @mode else return
   @close()
-  shown = match @sheet {
+  shown = match sheet {
     :installations => preview.of_scan(@coverage.value, bytes)
     :purchases => preview.of_purchases(@coverage.value, bytes)
-    :allocation => return @warn(calculated_sheet)
   }
 
   if shown.audit == @coverage.audit {

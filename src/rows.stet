@@ -1,17 +1,30 @@
 // Adding, removing and reordering rows.
 part of app
 
-const calculated_sheet = "This sheet is calculated. Change the rows of sheets 1 and 2."
+// A sheet whose rows the auditor enters.
+pub type InputSheet = installations | purchases
+
+// Returns the sheet whose rows a key is to change. Sheet 3 is turned away, with a warning.
+fn App.sheet_to_change(edit self) -> InputSheet? {
+  match @sheet {
+    :installations => :installations
+    :purchases => :purchases
+    :allocation => {
+      @warn("This sheet is calculated. Change the rows of sheets 1 and 2.")
+      none
+    }
+  }
+}
 
 // Adds a row below the cursor, and starts on its first cell. It has a count of 0, so it changes no
 // result until it's been filled in.
 pub fn App.add_row(edit self) {
+  sheet = @sheet_to_change() else return
   at = if @has_rows() { @cursor().row + 1 } else { 0 }
   var audit = copy @coverage.audit
-  match @sheet {
+  match sheet {
     :installations => _ = audit.insert_installation(at, Installation.blank())
     :purchases => _ = audit.insert_purchase(at, Purchase.blank())
-    :allocation => return @warn(calculated_sheet)
   }
 
   @change_to(audit)
@@ -23,13 +36,13 @@ pub fn App.add_row(edit self) {
 // The copy has a count of 0, so that a stray key can't double a purchase.
 pub fn App.copy_row(edit self) {
   if not @has_rows() { return }
+  sheet = @sheet_to_change() else return
   at = @cursor().row
   var audit = copy @coverage.audit
-  match @sheet {
+  match sheet {
     :installations =>
       _ = audit.insert_installation(at + 1, Installation { ..audit.installations[at], count: 0 })
     :purchases => _ = audit.insert_purchase(at + 1, Purchase { ..audit.purchases[at], count: 0 })
-    :allocation => return @warn(calculated_sheet)
   }
 
   @change_to(audit)
@@ -75,11 +88,11 @@ pub fn App.answer_deletion(edit self, is_confirmed: Bool) {
 pub fn App.move_row(edit self, step: Int) {
   (from, to) = (@cursor().row, @cursor().row + step)
   if not 0 <= to < @table.rows.size { return }
+  sheet = @sheet_to_change() else return
   var audit = copy @coverage.audit
-  match @sheet {
+  match sheet {
     :installations => audit.swap_installations(from, to)
     :purchases => audit.swap_purchases(from, to)
-    :allocation => return @warn(calculated_sheet)
   }
 
   @change_to(audit)
@@ -89,13 +102,13 @@ pub fn App.move_row(edit self, step: Int) {
 // Sorts by the cursor's column, which stays on its row.
 pub fn App.sort_rows(edit self, is_descending: Bool) {
   if not @has_rows() { return }
+  sheet = @sheet_to_change() else return
   cursor = @cursor()
   ranks = @table.ranks(cursor.column, is_descending)
   var audit = copy @coverage.audit
-  match @sheet {
+  match sheet {
     :installations => audit.sort_installations(by_id(audit.installations.map(row => row.id), ranks))
     :purchases => audit.sort_purchases(by_id(audit.purchases.map(row => row.id), ranks))
-    :allocation => return @warn(calculated_sheet)
   }
 
   @change_to(audit)

@@ -58,6 +58,15 @@ test "sheet 3's rows can't be added, copied, moved or sorted" {
   expect screen.shows("There's nothing to undo.")
 }
 
+test "sheet 3 says nothing about a move past its edge, but turns away a new row even if it's empty" {
+  var screen = Screen(telecom())
+  screen.press("3[")
+  expect screen.app.notice is none
+  screen = Screen(audit_of([], []))
+  screen.press("3{each("a", "i")}")
+  expect screen.shows("This sheet is calculated.") and screen.app.mode is :browsing
+}
+
 test "an empty sheet says so, and the keys that need a row do nothing" {
   (sheet, message) = each(
     ("1", "No installations yet."),
