@@ -154,8 +154,8 @@ pub fn import_installation(edit row: Installation, column: InstallationColumn, t
   }
 }
 
-// Says what to type in a column, or returns none if it can't be edited.
-pub table purchase_hint(column: PurchaseColumn) -> Str? {
+// Says what to type in a column.
+pub table purchase_hint(column: PurchaseColumn) -> Str {
   :reference                         => "The contract, order or invoice that proves this purchase"
   :product                           => "The product, as the installations name it"
   :editions                          => "The editions that it permits, with commas, or * for any"
@@ -164,14 +164,14 @@ pub table purchase_hint(column: PurchaseColumn) -> Str? {
   :starts                            => "Its first valid day, as 2027-01-07, or blank"
   :expires                           => "Its last valid day, as 2027-01-07, or blank if it's perpetual"
   :count                             => "How many licenses were bought"
-  :id or :used or :unused or :status => none
+  :id or :used or :unused or :status => calculated
 }
 
-pub table installation_hint(column: InstallationColumn) -> Str? {
+pub table installation_hint(column: InstallationColumn) -> Str {
   :product                            => "The product, as the purchases name it"
   :edition                            => "One edition, such as Standard"
   :release                            => "One release, such as 2019, 8.10 or 2012 R2"
   :subsidiary                         => "The company where it's installed"
   :count                              => "How many are installed"
-  :id or :covered or :short or :group => none
+  :id or :covered or :short or :group => calculated
 }

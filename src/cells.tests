@@ -222,7 +222,7 @@ test "a purchase can list any name that an installation can have" (typed: Text) 
   if not name.is_blank() { expect read_names("Web, {name}").permits(name) }
 }
 
-test "typing what a cell shows changes nothing, and only a cell with a hint takes it" {
+test "typing what a cell shows changes nothing, and only an editable cell takes it" {
   purchase = bought(1200, "Std, Ent", "XP, ..10", "본사", expires: "2027-06-30")
   coverage = Coverage(audit_of([purchase], [installed(3)]))
   for position, cell in Sheet.purchases.tabulate(coverage).rows[0].cells {
@@ -235,7 +235,8 @@ test "typing what a cell shows changes nothing, and only a cell with a hint take
       false
     }
 
-    expect row == purchase and is_taken == (purchase_hint(column) is not none)
+    expect row == purchase and is_taken == column.is_editable
+    expect is_taken == (purchase_hint(column) != calculated)
   }
 
   for position, cell in Sheet.installations.tabulate(coverage).rows[0].cells {
@@ -248,7 +249,8 @@ test "typing what a cell shows changes nothing, and only a cell with a hint take
       false
     }
 
-    expect row == installed(3) and is_taken == (installation_hint(column) is not none)
+    expect row == installed(3) and is_taken == column.is_editable
+    expect is_taken == (installation_hint(column) != calculated)
   }
 }
 

@@ -13,18 +13,27 @@ pub fn App.cell_name(self) -> Text {
 
 pub fn App.cell_text(self) -> Str { @table.rows[@cursor().row].cells[@cursor().column] }
 
-fn App.hint(self, column: Size) -> Text? {
+fn App.is_editable(self, column: Size) -> Bool {
+  match @sheet {
+    :installations => InstallationColumn.all[column].is_editable
+    :purchases => PurchaseColumn.all[column].is_editable
+    :allocation => false
+  }
+}
+
+fn App.hint(self, column: Size) -> Text {
   match @sheet {
     :installations => cells.installation_hint(InstallationColumn.all[column])
     :purchases => cells.purchase_hint(PurchaseColumn.all[column])
-    :allocation => none
+    :allocation => cells.calculated
   }
 }
 
 pub fn App.edit_cell(edit self) {
   if not @has_rows() { return }
   if @sheet is :allocation and LinkColumn.all[@cursor().column] is :pinned { return @start_pin() }
-  hint = @hint(@cursor().column) else return @warn(cells.calculated)
+  hint = @hint(@cursor().column)
+  if not @is_editable(@cursor().column) { return @warn(hint) }
   @mode = :typing(Entry { target: :cell, title: @cell_name(), hint, draft: @cell_text() })
 }
 
@@ -50,7 +59,7 @@ pub fn App.enter_and_go_on(edit self) {
   is_cell = @mode is :typing(entry) and entry.target is :cell
   @enter()
   next = @cursor().column + 1
-  if is_cell and not @is_typing() and next < @table.headings.size and @hint(next) is not none {
+  if is_cell and not @is_typing() and next < @table.headings.size and @is_editable(next) {
     @select_column(next)
     @edit_cell()
   }

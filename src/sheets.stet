@@ -19,31 +19,31 @@ pub fn Kind.display(self, cell: Str) -> Text {
   if self is :number { cell.with_commas() } else { cell }
 }
 
-pub table InstallationColumn | title: Str   | kind: Kind {
-  id                         | "ID"         | :label
-  product                    | "Product"    | :words
-  edition                    | "Edition"    | :words
-  release                    | "Release"    | :words
-  subsidiary                 | "Subsidiary" | :words
-  count                      | "Count"      | :number
-  covered                    | "Covered"    | :number
-  short                      | "Short"      | :number
-  group                      | "Group"      | :label
+pub table InstallationColumn | title: Str   | kind: Kind | is_editable: Bool {
+  id                         | "ID"         | :label     | false
+  product                    | "Product"    | :words     | true
+  edition                    | "Edition"    | :words     | true
+  release                    | "Release"    | :words     | true
+  subsidiary                 | "Subsidiary" | :words     | true
+  count                      | "Count"      | :number    | true
+  covered                    | "Covered"    | :number    | false
+  short                      | "Short"      | :number    | false
+  group                      | "Group"      | :label     | false
 }
 
-pub table PurchaseColumn | title: Str     | kind: Kind {
-  id                     | "ID"           | :label
-  reference              | "Reference"    | :words
-  product                | "Product"      | :words
-  editions               | "Editions"     | :words
-  releases               | "Releases"     | :words
-  subsidiaries           | "Subsidiaries" | :words
-  starts                 | "Starts"       | :date
-  expires                | "Expires"      | :date
-  count                  | "Count"        | :number
-  used                   | "Used"         | :number
-  unused                 | "Unused"       | :number
-  status                 | "Status"       | :words
+pub table PurchaseColumn | title: Str     | kind: Kind | is_editable: Bool {
+  id                     | "ID"           | :label     | false
+  reference              | "Reference"    | :words     | true
+  product                | "Product"      | :words     | true
+  editions               | "Editions"     | :words     | true
+  releases               | "Releases"     | :words     | true
+  subsidiaries           | "Subsidiaries" | :words     | true
+  starts                 | "Starts"       | :date      | true
+  expires                | "Expires"      | :date      | true
+  count                  | "Count"        | :number    | true
+  used                   | "Used"         | :number    | false
+  unused                 | "Unused"       | :number    | false
+  status                 | "Status"       | :words     | false
 }
 
 pub table LinkColumn | title: Str     | kind: Kind {

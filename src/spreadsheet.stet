@@ -15,7 +15,7 @@ pub data Scan { rows: List<Installation>, has_counts: Bool }
 pub fn read_scan(bytes: [u8]) -> Scan {
   var reader = Reader(decode(bytes)), columns = List<(InstallationColumn, Size)>()
   for column in InstallationColumn.all {
-    if cells.installation_hint(column) is none { continue }
+    if not column.is_editable { continue }
     if reader.find_column(column.title, is_optional: column is :count) is some(at) {
       columns.push((column, at))
     }
@@ -70,7 +70,7 @@ fn add_up(edit totals: Map<InstallationKey, Total>, line: Installation, row_numb
 pub fn read_purchases(bytes: [u8]) -> List<Purchase> {
   var reader = Reader(decode(bytes)), columns = List<(PurchaseColumn, Size)>()
   for column in PurchaseColumn.all {
-    if cells.purchase_hint(column) is none { continue }
+    if not column.is_editable { continue }
     if reader.find_column(column.title) is some(at) { columns.push((column, at)) }
   }
 
