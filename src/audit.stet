@@ -180,17 +180,15 @@ fn new_id(ids: [u32]) -> u32 {
   id
 }
 
-// Inserts a row like this one, under a new id, which it returns.
-pub fn Audit.insert_purchase(edit self, at: Size, row: Purchase) -> PurchaseId {
+// Inserts a row like this one, under a new id.
+pub fn Audit.insert_purchase(edit self, at: Size, row: Purchase) {
   id = PurchaseId(new_id(@purchases.map(other => u32(other.id))))
   @purchases.insert(at, Purchase { ..row, id })
-  id
 }
 
-pub fn Audit.insert_installation(edit self, at: Size, row: Installation) -> InstallationId {
+pub fn Audit.insert_installation(edit self, at: Size, row: Installation) {
   id = InstallationId(new_id(@installations.map(other => u32(other.id))))
   @installations.insert(at, Installation { ..row, id })
-  id
 }
 
 // The row that's replaced keeps its id.

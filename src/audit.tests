@@ -54,7 +54,7 @@ test "rows with no product don't cover each other" {
 test "a new row gets an id of its own, and an edited one keeps its id" {
   var edited = audit_of([bought(1), bought(2), bought(3)], [])
   edited.remove_purchase(0)
-  _ = edited.insert_purchase(0, edited.purchases[1])
+  edited.insert_purchase(0, edited.purchases[1])
   edited.replace_purchase(1, bought(9))
   expect edited.purchases.map(row => "{row.id.label()}={row.count}") == ["P4=3", "P2=9", "P3=3"]
 }

@@ -116,7 +116,7 @@ pub fn installations(audit: Audit, lines: [Installation]) -> Audit {
       row = merged.installations[at]
       merged.replace_installation(at, Installation { ..row, count: row.count + line.count })
     } else {
-      _ = merged.insert_installation(merged.installations.size, line)
+      merged.insert_installation(merged.installations.size, line)
     }
   }
 
@@ -198,7 +198,7 @@ pub fn purchases(audit: Audit, lines: [Purchase]) -> Audit {
         count: row.count + line.count,
       })
     } else {
-      _ = merged.insert_purchase(merged.purchases.size, line)
+      merged.insert_purchase(merged.purchases.size, line)
     }
   }
 

@@ -88,7 +88,7 @@ test "an unclear installation is pointed out" {
 
 test "of several rows that match, the lowest id takes the count" {
   var audit = telecom()
-  _ = audit.insert_installation(0, Installation { ..audit.installations[0], count: 5 })
+  audit.insert_installation(0, Installation { ..audit.installations[0], count: 5 })
   shown = of_scan(
     Coverage(audit),
     scan_file(["SQL Server,Standard,2019,본사,60", "SQL Server,Enterprise,2019,본사,24"]),

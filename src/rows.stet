@@ -23,8 +23,8 @@ pub fn App.add_row(edit self) {
   at = if @has_rows() { @cursor().row + 1 } else { 0 }
   var audit = copy @coverage.audit
   match sheet {
-    :installations => _ = audit.insert_installation(at, Installation.blank())
-    :purchases => _ = audit.insert_purchase(at, Purchase.blank())
+    :installations => audit.insert_installation(at, Installation.blank())
+    :purchases => audit.insert_purchase(at, Purchase.blank())
   }
 
   @change_to(audit)
@@ -41,8 +41,8 @@ pub fn App.copy_row(edit self) {
   var audit = copy @coverage.audit
   match sheet {
     :installations =>
-      _ = audit.insert_installation(at + 1, Installation { ..audit.installations[at], count: 0 })
-    :purchases => _ = audit.insert_purchase(at + 1, Purchase { ..audit.purchases[at], count: 0 })
+      audit.insert_installation(at + 1, Installation { ..audit.installations[at], count: 0 })
+    :purchases => audit.insert_purchase(at + 1, Purchase { ..audit.purchases[at], count: 0 })
   }
 
   @change_to(audit)

@@ -56,8 +56,8 @@ pub fn audit_of(
   pins: [Assignment] = [],
 ) -> Audit {
   var built = Audit(day("2027-01-07"))
-  for at, row in purchases { _ = built.insert_purchase(at, row) }
-  for at, row in installations { _ = built.insert_installation(at, row) }
+  for at, row in purchases { built.insert_purchase(at, row) }
+  for at, row in installations { built.insert_installation(at, row) }
   for pinned in pins { built.set_pin(pinned) }
   built
 }
