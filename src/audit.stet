@@ -222,12 +222,21 @@ pub fn Audit.set_pin(edit self, pin: Assignment) {
 
 pub fn Audit.without_pins(self) -> Audit { Audit { ..self, pins: [] } }
 
-pub fn Audit.purchase(self, id: PurchaseId) -> read Purchase {
-  @purchases.first_where(row => row.id == id) else panic("an id comes from this audit")
+// Each row's position, by its id.
+pub fn Audit.purchase_positions(self) -> Map<PurchaseId, Size> {
+  positions_of(@purchases.map(row => row.id))
 }
 
-pub fn Audit.installation(self, id: InstallationId) -> read Installation {
-  @installations.first_where(row => row.id == id) else panic("an id comes from this audit")
+pub fn Audit.installation_positions(self) -> Map<InstallationId, Size> {
+  positions_of(@installations.map(row => row.id))
+}
+
+fn positions_of<Id: Key + Copy + Owned>(ids: [Id]) -> Map<Id, Size> {
+  claim every id, at in result { at < ids.size and ids[at] == id }
+
+  var positions = Map<Id, Size>()
+  for at, id in ids { positions[id] = at }
+  positions
 }
 
 // The two audits have the same rows and pins, in any order.
@@ -250,14 +259,17 @@ pub fn Audit.swap_installations(edit self, a: Size, b: Size) {
   @installations.swap(a, b)
 }
 
-pub fn Audit.sort_purchases(edit self, rank: Map<PurchaseId, Int>) {
+// `ranks` has a number for each row, and the lowest goes first.
+pub fn Audit.sort_purchases(edit self, ranks: [Int]) {
   claim is_reordering(self, old self)
 
-  @purchases.sort_by_int(row => rank[row.id])
+  positions = @purchase_positions()
+  @purchases.sort_by_int(row => ranks[positions[row.id]])
 }
 
-pub fn Audit.sort_installations(edit self, rank: Map<InstallationId, Int>) {
+pub fn Audit.sort_installations(edit self, ranks: [Int]) {
   claim is_reordering(self, old self)
 
-  @installations.sort_by_int(row => rank[row.id])
+  positions = @installation_positions()
+  @installations.sort_by_int(row => ranks[positions[row.id]])
 }

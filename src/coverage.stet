@@ -109,7 +109,9 @@ pub fn Coverage.new(take audit: Audit) -> Coverage {
     shortages.nothing_outside_helps(audit, allocation.pinned, group, other)
   }
 
-  lines = links.find(audit, allocation.pinned + allocation.assigned, suspended)
+  installation_positions = audit.installation_positions()
+  lines =
+    links.find(audit, installation_positions, allocation.pinned + allocation.assigned, suspended)
   prove every link in lines { link.fault is not none or link.pinned <= link.licenses } by {
     holding_pins_are_kept(audit, allocation.assigned, link)
   }
@@ -127,17 +129,9 @@ pub fn Coverage.new(take audit: Audit) -> Coverage {
     unclear_installations,
     unmatched: unmatched.find(audit, allocation),
     group_positions,
-    purchase_positions: positions_of(audit.purchases.map(row => row.id)),
-    installation_positions: positions_of(audit.installations.map(row => row.id)),
+    purchase_positions: audit.purchase_positions(),
+    installation_positions,
   }
-}
-
-fn positions_of<Id: Key + Copy + Owned>(ids: [Id]) -> Map<Id, Size> {
-  claim every id, at in result { at < ids.size and ids[at] == id }
-
-  var positions = Map<Id, Size>()
-  for at, id in ids { positions[id] = at }
-  positions
 }
 
 proof fn holding_pins_are_kept(audit: Audit, assigned: [Assignment], link: Link) {
@@ -146,7 +140,7 @@ proof fn holding_pins_are_kept(audit: Audit, assigned: [Assignment], link: Link)
       <= between(holding_pins(audit) + assigned, link.purchase, link.installation)
 }
 
-// Unlike the audit's own lookups, these don't search, so they can be called for every link.
+// These don't search, so they can be called for every link.
 pub fn Coverage.purchase(self, id: PurchaseId) -> read Purchase {
   claim result.id == id
 

@@ -137,7 +137,7 @@ test "an explanation's figures are the model's, and add up to its verdict" (draw
   world = drawn.each_density()
   (coverage, rest) = (Coverage(world.to_audit()), world.after_pins())
   for i, model in world.installations {
-    row = coverage.audit.installation(InstallationId(u32(i + 1)))
+    row = coverage.installation(InstallationId(u32(i + 1)))
     explanation = installation(coverage, row)
     assigned = items(explanation, "Assigned to").sum(item => number_after(item.1, ": ") else -1)
     verdict = explanation.lines[0].text
@@ -182,7 +182,7 @@ test "a purchase's explanation accounts for the licenses that it says are used" 
   world = drawn.each_density()
   coverage = Coverage(world.to_audit())
   for p, model in world.purchases {
-    explanation = purchase(coverage, coverage.audit.purchase(PurchaseId(u32(p + 1))))
+    explanation = purchase(coverage, coverage.purchase(PurchaseId(u32(p + 1))))
     used = items(explanation, "Assigned from").sum(item => number_after(item.1, ": ") else -1)
     expect explanation.lines[0].text.contains(". {used} of {model.count} license")
   }

@@ -35,7 +35,12 @@ pub spec fn add_up_to(links: [Link], assignments: [Assignment]) -> Bool {
 type Pair = (InstallationId, PurchaseId)
 
 // Returns the links in the order of the installations' rows.
-pub fn find(audit: Audit, assignments: [Assignment], suspended: [Suspended]) -> List<Link> {
+pub fn find(
+  audit: Audit,
+  installation_positions: Map<InstallationId, Size>,
+  assignments: [Assignment],
+  suspended: [Suspended],
+) -> List<Link> {
   claim add_up_to(result, assignments)
   claim every link in result {
     link.licenses == between(assignments, link.purchase, link.installation)
@@ -48,10 +53,7 @@ pub fn find(audit: Audit, assignments: [Assignment], suspended: [Suspended]) -> 
   var links = with_licenses(assignments)
   add_pins(edit links, audit.pins)
   add_faults(edit links, suspended)
-
-  var rows = Map<InstallationId, Size>()
-  for position, row in audit.installations { rows[row.id] = position }
-  links.values().sorted_by(link => (rows[link.installation], link.purchase))
+  links.values().sorted_by(link => (installation_positions[link.installation], link.purchase))
 }
 
 spec fn is_keyed(links: Map<Pair, Link>) -> Bool {

@@ -162,8 +162,8 @@ pub fn Installed.to_row(self) -> Installation {
 pub fn World.to_audit(self) -> Audit {
   var built = audit_of(@purchases.map(row => row.to_row()), @installations.map(row => row.to_row()))
   if @is_reversed {
-    built.sort_purchases(Map.of(built.purchases, row => (row.id, -Int(row.id))))
-    built.sort_installations(Map.of(built.installations, row => (row.id, -Int(row.id))))
+    built.sort_purchases(built.purchases.map(row => -Int(row.id)))
+    built.sort_installations(built.installations.map(row => -Int(row.id)))
   }
 
   with_saved_pins(built, @placed_pins().map(((p, i, count)) => pin(u32(p + 1), u32(i + 1), count)))

@@ -1,6 +1,6 @@
 // Decides which of the auditor's pins hold. One that doesn't is suspended: it stays in the audit,
 // but covers nothing and reserves nothing.
-import ./audit { Assignment, Audit, InstallationId, Objection, PurchaseId }
+import ./audit { Assignment, Audit, Installation, InstallationId, Objection, Purchase, PurchaseId }
 import ./rules { allowed_pins, covered, holding_pins, is_allowed, is_lawful, pin_holds, used }
 import ./tally { Tally }
 
@@ -16,11 +16,21 @@ pub fn Fault.message(self) -> Text {
   }
 }
 
+// Pins and assignments are checked before there's a Coverage, which is what finds a row everywhere
+// else.
+fn search_purchases(audit: Audit, id: PurchaseId) -> read Purchase {
+  audit.purchases.first_where(row => row.id == id) else panic("an id comes from this audit")
+}
+
+fn search_installations(audit: Audit, id: InstallationId) -> read Installation {
+  audit.installations.first_where(row => row.id == id) else panic("an id comes from this audit")
+}
+
 pub fn objection(audit: Audit, assignment: Assignment) -> Objection? {
   claim (result is none) == is_allowed(audit, assignment)
 
-  purchase = audit.purchase(assignment.purchase)
-  purchase.objection(audit.installation(assignment.installation), audit.date)
+  purchase = search_purchases(audit, assignment.purchase)
+  purchase.objection(search_installations(audit, assignment.installation), audit.date)
 }
 
 spec fn adds_up(tally: Tally, assignments: [Assignment]) -> Bool {
@@ -39,8 +49,11 @@ fn fault(audit: Audit, allowed: Tally, pin: Assignment) -> Fault? {
   claim if adds_up(allowed, allowed_pins(audit)) { (result is none) == pin_holds(audit, pin) }
 
   if objection(audit, pin) is some(reason) { return :not_allowed(reason) }
-  if allowed.used(pin.purchase) > audit.purchase(pin.purchase).count { return :too_few_licenses }
-  if allowed.covered(pin.installation) > audit.installation(pin.installation).count {
+  if allowed.used(pin.purchase) > search_purchases(audit, pin.purchase).count {
+    return :too_few_licenses
+  }
+
+  if allowed.covered(pin.installation) > search_installations(audit, pin.installation).count {
     return :too_few_installations
   }
 

@@ -107,16 +107,10 @@ pub fn App.sort_rows(edit self, is_descending: Bool) {
   ranks = @table.ranks(cursor.column, is_descending)
   var audit = copy @coverage.audit
   match sheet {
-    :installations => audit.sort_installations(by_id(audit.installations.map(row => row.id), ranks))
-    :purchases => audit.sort_purchases(by_id(audit.purchases.map(row => row.id), ranks))
+    :installations => audit.sort_installations(ranks)
+    :purchases => audit.sort_purchases(ranks)
   }
 
   @change_to(audit)
   @select_row(ranks[cursor.row])
-}
-
-fn by_id<Id: Key + Copy + Owned>(ids: [Id], ranks: [Int]) -> Map<Id, Int> {
-  var by_id = Map<Id, Int>()
-  for position, id in ids { by_id[id] = ranks[position] }
-  by_id
 }

@@ -76,7 +76,7 @@ test "the unmatched names are the model's" (drawn: World) {
 test "the same purchases are unmatched in any order of the rows" (drawn: World, ranks: [u8; 7]) {
   original = drawn.each_density().to_audit()
   var moved = copy original
-  moved.sort_purchases(Map.of(moved.purchases, row => (row.id, Int(ranks[Int(row.id)]))))
-  moved.sort_installations(Map.of(moved.installations, row => (row.id, Int(ranks[Int(row.id)]))))
+  moved.sort_purchases(moved.purchases.map(row => Int(ranks[Int(row.id)])))
+  moved.sort_installations(moved.installations.map(row => Int(ranks[Int(row.id)])))
   expect find(moved, allocate(moved)) == find(original, allocate(original))
 }
