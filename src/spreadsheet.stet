@@ -1,7 +1,7 @@
 // Reads a scan or a list of purchases from a spreadsheet's CSV file.
 import csv
 import ./audit { Count, Installation, Purchase, max_count }
-import ./cells
+import ./cells { Refusal }
 import ./merge { InstallationKey, PurchaseKey, installation_key, purchase_key }
 import ./names { Name }
 import ./sheets { InstallationColumn, PurchaseColumn }
@@ -13,26 +13,20 @@ pub data BadFile { problems: List<Text> }
 pub data Scan { rows: List<Installation>, has_counts: Bool }
 
 pub fn read_scan(bytes: [u8]) -> Scan {
-  var reader = Reader(decode(bytes)), columns = List<(InstallationColumn, Size)>()
-  for column in InstallationColumn.all {
-    if not column.is_editable { continue }
-    if reader.find_column(column.title, is_optional: column is :count) is some(at) {
-      columns.push((column, at))
-    }
-  }
-
-  reader.refuse_if_bad()
+  var reader = Reader(decode(bytes))
+  columns = reader.find_columns(
+    InstallationColumn.all.filter(column => column.is_editable),
+    column => column.title,
+    optional: InstallationColumn.count,
+  )
   var totals = Map<InstallationKey, Total>()
   while reader.next_line() {
-    var line = Installation { ..Installation.blank(), count: 1 }, is_good = true
-    for (column, at) in columns {
-      cells.import_installation(edit line, column, reader.cell(at)) catch refusal {
-        reader.report_cell(column.title, refusal.message)
-        is_good = false
-      }
-    }
-
-    if not is_good { continue }
+    var line = Installation { ..Installation.blank(), count: 1 }
+    refused = reader.read_cells(
+      columns,
+      (column, cell) => cells.import_installation(edit line, column, cell),
+    )
+    if not refused.is_empty() { continue }
     add_up(edit totals, line, reader.row_number) catch refusal {
       reader.report_cell(InstallationColumn.count.title, refusal.message)
     }
@@ -41,7 +35,7 @@ pub fn read_scan(bytes: [u8]) -> Scan {
   reader.refuse_if_bad()
   Scan {
     rows: totals.map((_, total) => total.row),
-    has_counts: columns.any(((column, _)) => column is :count),
+    has_counts: columns.any(found => found.column is :count),
   }
 }
 
@@ -68,24 +62,19 @@ fn add_up(edit totals: Map<InstallationKey, Total>, line: Installation, row_numb
 }
 
 pub fn read_purchases(bytes: [u8]) -> List<Purchase> {
-  var reader = Reader(decode(bytes)), columns = List<(PurchaseColumn, Size)>()
-  for column in PurchaseColumn.all {
-    if not column.is_editable { continue }
-    if reader.find_column(column.title) is some(at) { columns.push((column, at)) }
-  }
-
-  reader.refuse_if_bad()
+  var reader = Reader(decode(bytes))
+  columns = reader.find_columns(
+    PurchaseColumn.all.filter(column => column.is_editable),
+    column => column.title,
+  )
   var lines = List<Purchase>(), first_row_numbers = Map<PurchaseKey, Int>()
   while reader.next_line() {
-    var line = Purchase.blank(), can_match = true
-    for (column, at) in columns {
-      cells.import_purchase(edit line, column, reader.cell(at)) catch refusal {
-        reader.report_cell(column.title, refusal.message)
-        if column is :reference | :product | :editions { can_match = false }
-      }
-    }
+    var line = Purchase.blank()
+    refused =
+      reader.read_cells(columns, (column, cell) => cells.import_purchase(edit line, column, cell))
 
-    if not can_match { continue }
+    // A repeat is reported even if the line has a bad cell, unless that's one that it's matched by.
+    if refused.any(column => column is :reference | :product | :editions) { continue }
     first = first_row_numbers.get_or_insert(purchase_key(line), reader.row_number)
     if first != reader.row_number {
       reader.report("It repeats the Reference, Product and Editions of row {first}.")
@@ -125,12 +114,48 @@ fn Reader.new(text: Str) -> Reader {
   reader
 }
 
-fn Reader.find_column(edit self, title: Str, is_optional: Bool = false) -> Size? {
-  name = Name(title)
-  count = @headings.count(heading => heading.matches(name))
-  if count == 0 and not is_optional { @report_cell(title, "No column has this heading.") }
-  if count > 1 { @report_cell(title, "{count} columns have this heading.") }
-  @headings.find_where(heading => heading.matches(name))
+// One of a sheet's columns, and its position in the file.
+data Found<C> { column: C, title: Text, at: Size }
+
+// Refuses the file unless each column has just one heading. The `optional` one may have none.
+fn Reader.find_columns<C: Equal + Copy + Owned>(
+  edit self,
+  columns: [C],
+  title_of: fn(C) -> Text,
+  optional: C? = none,
+) -> List<Found<C>> {
+  var found = List<Found<C>>()
+  for column in columns {
+    title = title_of(column)
+    name = Name(title)
+    count = @headings.count(heading => heading.matches(name))
+    if count == 0 and column != optional { @report_cell(title, "No column has this heading.") }
+    if count > 1 { @report_cell(title, "{count} columns have this heading.") }
+    if @headings.find_where(heading => heading.matches(name)) is some(at) {
+      found.push(Found { column, title, at })
+    }
+  }
+
+  @refuse_if_bad()
+  found
+}
+
+// Passes each of the line's cells to `take_cell`. Reports those that it refuses, and returns their
+// columns.
+fn Reader.read_cells<C: Copy + Owned>(
+  edit self,
+  columns: [Found<C>],
+  take_cell: fn(C, Str) fails Refusal,
+) -> List<C> {
+  var refused = List<C>()
+  for found in columns {
+    take_cell(found.column, unmarked(@source.row[found.at])) catch refusal {
+      @report_cell(found.title, refusal.message)
+      refused.push(found.column)
+    }
+  }
+
+  refused
 }
 
 // Moves to the next line that has a cell for each heading, or returns false if there's none.
@@ -158,8 +183,6 @@ fn Reader.next_filled_row(edit self) -> Bool {
     if not @source.row.all(cell => Name(unmarked(cell)).is_blank()) { return true }
   }
 }
-
-fn Reader.cell(self, at: Size) -> Str { unmarked(@source.row[at]) }
 
 // The evidence puts a ' before text that a spreadsheet would run or convert.
 fn unmarked(cell: Str) -> Str { cell.trim_prefix("'") }
