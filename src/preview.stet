@@ -25,21 +25,16 @@ pub fn of_scan(coverage: Coverage, bytes: [u8]) -> Preview {
 
   scan = spreadsheet.read_scan(bytes) catch bad { return refused(bad) }
   audit = merge.installations(coverage.audit, scan.rows)
-  rows = coverage.audit.installations
-  var details = List<Line>()
-  for at, row in audit.installations {
-    if rows.get(at) != row { details.push(installation_line(rows.get(at), row)) }
-  }
-
-  var summary = totals(coverage, audit, details.size, audit.installations.size - rows.size)
+  changes = find_changes(coverage.audit.installations, audit.installations, installation_line)
+  var preview = accepted(coverage, audit, changes)
   if not scan.has_counts {
-    summary.push(Line {
+    preview.summary.push(Line {
       text: "There's no Count column, so each line counts as one installation.",
       tone: :warning,
     })
   }
 
-  Preview { audit, summary, details }
+  preview
 }
 
 pub fn of_purchases(coverage: Coverage, bytes: [u8]) -> Preview {
@@ -50,14 +45,38 @@ pub fn of_purchases(coverage: Coverage, bytes: [u8]) -> Preview {
 
   lines = spreadsheet.read_purchases(bytes) catch bad { return refused(bad) }
   audit = merge.purchases(coverage.audit, lines)
-  rows = coverage.audit.purchases
-  var details = List<Line>()
-  for at, row in audit.purchases {
-    if rows.get(at) != row { details.push(purchase_line(rows.get(at), row)) }
+  changes = find_changes(coverage.audit.purchases, audit.purchases, purchase_line)
+  accepted(coverage, audit, changes)
+}
+
+// There's a line for each row that's changed or added.
+data Changes { lines: List<Line>, added: Int }
+
+// An import keeps each row in its place, and adds the new ones at the end.
+fn find_changes<Row: Equal>(
+  before: [Row],
+  after: [Row],
+  line_for: fn(read Row?, Row) -> Line,
+) -> Changes {
+  var lines = List<Line>()
+  for at, row in after {
+    if before.get(at) != row { lines.push(line_for(before.get(at), row)) }
   }
 
-  summary = totals(coverage, audit, details.size, audit.purchases.size - rows.size)
-  Preview { audit, summary, details }
+  Changes { lines, added: after.size - before.size }
+}
+
+fn accepted(before: Coverage, take after: Audit, take changes: Changes) -> Preview {
+  shortfall = from_to(before.allocation.shortfall, allocate(after).shortfall)
+  suspended = from_to(before.suspended.size, pins.suspended(after).size)
+  (changed, added) = (changes.lines.size - changes.added, changes.added)
+  summary: List<Line> = [
+    Line { text: "Shortfall: {shortfall}", is_heading: true },
+    Line { text: "Suspended pins: {suspended}" },
+    Line { text: "Rows: {changed.with_commas()} changed, {added.with_commas()} added" },
+  ]
+
+  Preview { audit: after, summary, details: changes.lines }
 }
 
 fn refused(bad: BadFile) -> Preview {
@@ -67,15 +86,6 @@ fn refused(bad: BadFile) -> Preview {
     summary: [Line { text: "The file is refused, since it has {problems}.", tone: :short }],
     details: bad.problems.map(text => Line { text }),
   }
-}
-
-fn totals(before: Coverage, after: Audit, listed: Int, added: Int) -> List<Line> {
-  shortfall = from_to(before.allocation.shortfall, allocate(after).shortfall)
-  [
-    Line { text: "Shortfall: {shortfall}", is_heading: true },
-    Line { text: "Suspended pins: {from_to(before.suspended.size, pins.suspended(after).size)}" },
-    Line { text: "Rows: {(listed - added).with_commas()} changed, {added.with_commas()} added" },
-  ]
 }
 
 fn from_to(before: Int, after: Int) -> Text { "{before.with_commas()} → {after.with_commas()}" }
