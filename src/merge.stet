@@ -29,6 +29,83 @@ pub fn purchase_key(row: Purchase) -> PurchaseKey {
   PurchaseKey { pair: purchase_pair(row), editions }
 }
 
+// A row of either sheet, or a file's line for it. Its members are all that differs between the
+// sheets.
+trait Row: Copy + Owned + Equal {
+  type MatchKey: Key + Copy + Owned
+
+  pair(self) -> Pair
+  key_and_id(self) -> (Self.MatchKey, u32)
+  emptied(self) -> Self
+  with_line(self, line: Self) -> Self
+
+  rows_of(audit: Audit) -> [Self]
+  replace_in(self, edit audit: Audit, at: Size)
+  append_to(self, edit audit: Audit)
+
+  // These are for the claims. `keeps` says that nothing has changed but what the lines speak for.
+  spec total(rows: [Self], pair: Pair) -> Int
+  spec keeps(before: Audit, after: Audit, lines: [Self]) -> Bool
+}
+
+// A row takes only its line's count.
+Installation is Row {
+  fn pair(self) -> Pair { installation_pair(self) }
+  fn key_and_id(self) -> (InstallationKey, u32) { (installation_key(self), u32(@id)) }
+  fn emptied(self) -> Installation { Installation { ..self, count: 0 } }
+
+  fn with_line(self, line: Installation) -> Installation {
+    Installation { ..self, count: @count + line.count }
+  }
+
+  fn rows_of(audit: Audit) -> [Installation] { audit.installations }
+  fn replace_in(self, edit audit: Audit, at: Size) { audit.replace_installation(at, self) }
+
+  fn append_to(self, edit audit: Audit) {
+    audit.insert_installation(audit.installations.size, self)
+  }
+
+  spec fn total(rows: [Installation], pair: Pair) -> Int { installation_total(rows, pair) }
+
+  spec fn keeps(before: Audit, after: Audit, lines: [Installation]) -> Bool {
+    keeps_installations(before.installations, after.installations, lines)
+      and after.date == before.date
+      and after.purchases == before.purchases
+      and after.pins == before.pins
+  }
+}
+
+// A row takes its line's terms too.
+Purchase is Row {
+  fn pair(self) -> Pair { purchase_pair(self) }
+  fn key_and_id(self) -> (PurchaseKey, u32) { (purchase_key(self), u32(@id)) }
+  fn emptied(self) -> Purchase { Purchase { ..self, count: 0 } }
+
+  fn with_line(self, line: Purchase) -> Purchase {
+    Purchase {
+      ..self,
+      releases: line.releases,
+      subsidiaries: line.subsidiaries,
+      starts: line.starts,
+      expires: line.expires,
+      count: @count + line.count,
+    }
+  }
+
+  fn rows_of(audit: Audit) -> [Purchase] { audit.purchases }
+  fn replace_in(self, edit audit: Audit, at: Size) { audit.replace_purchase(at, self) }
+  fn append_to(self, edit audit: Audit) { audit.insert_purchase(audit.purchases.size, self) }
+
+  spec fn total(rows: [Purchase], pair: Pair) -> Int { purchase_total(rows, pair) }
+
+  spec fn keeps(before: Audit, after: Audit, lines: [Purchase]) -> Bool {
+    keeps_purchases(before.purchases, after.purchases, lines)
+      and after.date == before.date
+      and after.installations == before.installations
+      and after.pins == before.pins
+  }
+}
+
 // Takes each row's key and id. Returns, for each key, the position of its row with the lowest id.
 fn find_matches<K: Key + Copy + Owned>(rows: [(K, u32)]) -> Map<K, Size> {
   claim every key, at in result { at < rows.size and rows[at].0 == key }
@@ -41,6 +118,67 @@ fn find_matches<K: Key + Copy + Owned>(rows: [(K, u32)]) -> Map<K, Size> {
   }
 
   positions
+}
+
+fn empty_spoken_for<R: Row>(audit: Audit, lines: [R]) -> Audit {
+  claim every line in lines { R.total(R.rows_of(result), line.pair()) == 0 }
+  claim R.keeps(audit, result, lines)
+
+  var emptied = copy audit
+  spoken_for = Set.of(lines.map(line => line.pair()))
+  for at, row in R.rows_of(audit) {
+    invariant R.rows_of(emptied).size == R.rows_of(audit).size
+    invariant every i, was in R.rows_of(audit) {
+      R.rows_of(emptied)[i]
+        == if i < at and spoken_for.has(was.pair()) { was.emptied() } else { was }
+    }
+
+    if spoken_for.has(row.pair()) { row.emptied().replace_in(edit emptied, at) }
+  }
+
+  emptied
+}
+
+// `at` is the position of the row that the line matches, if any does.
+fn add_line<R: Row>(edit audit: Audit, line: R, at: Size?) {
+  proved require if at is some(known) { R.rows_of(audit).get(known)?.pair() == line.pair() }
+  claim every pair: Pair {
+    R.total(R.rows_of(audit), pair) == R.total(R.rows_of(old audit), pair) + R.total([line], pair)
+  }
+
+  claim every before: Audit {
+    every lines: List<R> {
+      if lines.has(line) and R.keeps(before, old audit, lines) { R.keeps(before, audit, lines) }
+    }
+  }
+
+  if at is some(known) {
+    R.rows_of(audit)[known].with_line(line).replace_in(edit audit, known)
+  } else {
+    line.append_to(edit audit)
+  }
+}
+
+// The rows that the file speaks for are emptied, and then each line goes to one row.
+fn merge_lines<R: Row>(audit: Audit, lines: [R]) -> Audit {
+  claim every line in lines {
+    R.total(R.rows_of(result), line.pair()) == R.total(lines, line.pair())
+  }
+
+  claim R.keeps(audit, result, lines)
+
+  var merged = empty_spoken_for(audit, lines)
+  matches = find_matches(R.rows_of(audit).map(row => row.key_and_id()))
+  for done, line in lines {
+    invariant R.keeps(audit, merged, lines)
+    invariant every other in lines {
+      R.total(R.rows_of(merged), other.pair()) == R.total(lines[..done], other.pair())
+    }
+
+    add_line(edit merged, line, matches.get(line.key_and_id().0))
+  }
+
+  merged
 }
 
 spec fn installation_total(rows: [Installation], pair: Pair) -> Int {
@@ -61,36 +199,7 @@ spec fn keeps_installations(
   }
 }
 
-fn empty_installations(audit: Audit, lines: [Installation]) -> Audit {
-  claim every line in lines {
-    installation_total(result.installations, installation_pair(line)) == 0
-  }
-
-  claim keeps_installations(audit.installations, result.installations, lines)
-
-  var emptied = copy audit
-  spoken_for = Set.of(lines.map(line => installation_pair(line)))
-  for at, row in audit.installations {
-    invariant emptied.installations.size == audit.installations.size
-    invariant every i, was in audit.installations {
-      emptied.installations[i]
-        == if i < at and spoken_for.has(installation_pair(was)) {
-          Installation { ..was, count: 0 }
-        } else {
-          was
-        }
-    }
-
-    if spoken_for.has(installation_pair(row)) {
-      emptied.replace_installation(at, Installation { ..row, count: 0 })
-    }
-  }
-
-  emptied
-}
-
-// Matching lines have been added up already. The rows that the file speaks for are emptied, and
-// then each line's count goes to one row.
+// Matching lines have been added up already.
 pub fn installations(audit: Audit, lines: [Installation]) -> Audit {
   // The counts for each pair that the file speaks for add up to the file's.
   claim every line in lines {
@@ -103,24 +212,7 @@ pub fn installations(audit: Audit, lines: [Installation]) -> Audit {
     and result.purchases == audit.purchases
     and result.pins == audit.pins
 
-  var merged = empty_installations(audit, lines)
-  matches = find_matches(audit.installations.map(row => (installation_key(row), u32(row.id))))
-  for done, line in lines {
-    invariant keeps_installations(audit.installations, merged.installations, lines)
-    invariant every other in lines {
-      installation_total(merged.installations, installation_pair(other))
-        == installation_total(lines[..done], installation_pair(other))
-    }
-
-    if matches.get(installation_key(line)) is some(at) {
-      row = merged.installations[at]
-      merged.replace_installation(at, Installation { ..row, count: row.count + line.count })
-    } else {
-      merged.insert_installation(merged.installations.size, line)
-    }
-  }
-
-  merged
+  merge_lines(audit, lines)
 }
 
 spec fn purchase_total(rows: [Purchase], pair: Pair) -> Int {
@@ -140,32 +232,7 @@ spec fn keeps_purchases(before: [Purchase], after: [Purchase], lines: [Purchase]
   }
 }
 
-fn empty_purchases(audit: Audit, lines: [Purchase]) -> Audit {
-  claim every line in lines { purchase_total(result.purchases, purchase_pair(line)) == 0 }
-  claim keeps_purchases(audit.purchases, result.purchases, lines)
-
-  var emptied = copy audit
-  spoken_for = Set.of(lines.map(line => purchase_pair(line)))
-  for at, row in audit.purchases {
-    invariant emptied.purchases.size == audit.purchases.size
-    invariant every i, was in audit.purchases {
-      emptied.purchases[i]
-        == if i < at and spoken_for.has(purchase_pair(was)) {
-          Purchase { ..was, count: 0 }
-        } else {
-          was
-        }
-    }
-
-    if spoken_for.has(purchase_pair(row)) {
-      emptied.replace_purchase(at, Purchase { ..row, count: 0 })
-    }
-  }
-
-  emptied
-}
-
-// No two of the lines match. This works as for installations, and a row takes its line's terms too.
+// No two of the lines match.
 pub fn purchases(audit: Audit, lines: [Purchase]) -> Audit {
   // The counts for each pair that the file speaks for add up to the file's.
   claim every line in lines {
@@ -178,29 +245,5 @@ pub fn purchases(audit: Audit, lines: [Purchase]) -> Audit {
     and result.installations == audit.installations
     and result.pins == audit.pins
 
-  var merged = empty_purchases(audit, lines)
-  matches = find_matches(audit.purchases.map(row => (purchase_key(row), u32(row.id))))
-  for done, line in lines {
-    invariant keeps_purchases(audit.purchases, merged.purchases, lines)
-    invariant every other in lines {
-      purchase_total(merged.purchases, purchase_pair(other))
-        == purchase_total(lines[..done], purchase_pair(other))
-    }
-
-    if matches.get(purchase_key(line)) is some(at) {
-      row = merged.purchases[at]
-      merged.replace_purchase(at, Purchase {
-        ..row,
-        releases: line.releases,
-        subsidiaries: line.subsidiaries,
-        starts: line.starts,
-        expires: line.expires,
-        count: row.count + line.count,
-      })
-    } else {
-      merged.insert_purchase(merged.purchases.size, line)
-    }
-  }
-
-  merged
+  merge_lines(audit, lines)
 }
