@@ -72,8 +72,7 @@ None.
 
 ### The allocation and pins
 
-- How purchases with the same expiry share their turn is arbitrary, and needn't be even. It depends on
-  the rows' ids. A pin can settle it.
+- How purchases with the same expiry share their turn needn't be even. A pin can settle it.
 - A shortage group has every row that some best allocation leaves short, joined by the unpinned
   licenses that they share. Which of its rows shows the shortage is arbitrary, but doesn't depend on
   the order of the rows. A pin can settle it.
@@ -90,7 +89,7 @@ None.
   is pressed, or a key such as Backspace has changed it. Up, Down, Page Up and Page Down do nothing.
 - The question that `d` asks fills the screen, and shows the totals and the row's cells. A capital `Y`
   or a paste cancels it, Ctrl+C quits, and the wheel does nothing.
-- Undo goes back 200 changes, within one session.
+- Undo only goes back within one session.
 
 ### Saving and exporting
 

@@ -1,15 +1,24 @@
 # Software License Coverage Table
 
-A full-screen table for auditors. You enter or import purchases and installation counts, and it
-covers as many installations as the licenses' terms allow, moving flexible licenses aside where that
-helps. Select a shortage to see the group that competes for too few licenses, and export the result
-as evidence.
+This is a full-screen terminal program for auditors, who need to know whether a company's software
+licenses cover what it has installed. You enter or import the purchases and the installation counts.
+The program covers as many installations as the licenses' terms allow on the audit date, and moves
+flexible licenses aside where that helps. It explains each shortage, and exports the result as
+evidence.
+
+## An example
+
+Build the program, and open a copy of the sample audit. Every change is saved as it's made. To start
+a new audit instead, name a file that isn't there.
 
     stet build -o tmp/license-table
     cp examples/telecom.json tmp/audit.json
-    tmp/license-table tmp/audit.json
+    cd tmp
+    ./license-table audit.json
 
-Name a file that isn't there to start a new audit. Every change is saved as it's made.
+**1. Find a shortage.** The top line says that the audit is 18 short. Press `n` twice, to go to the
+second row that's short. The panel below the table shows the group of installations that compete
+for the same licenses. This is part of the screen:
 
 ```
 Audit date 2027-01-07   Installed 2,143   Covered 2,125   Short 18
@@ -28,6 +37,30 @@ Competing installations
   I3 SQL Server Enterprise 2019 at 본사: needs 24, covered
   I4 SQL Server Enterprise 2017 at 한빛미디어: needs 18, short 2
 ```
+
+**2. See why.** Press Tab and then End, to read the end of the explanation. It lists the purchases
+that can't help I4, and one of them has only expired:
+
+    P3 PO-2023-208 (20 unused): it expired on 2026-12-31
+
+**3. Mend it.** Say that P3 has been renewed. Press Tab to go back to the table, and `2` for the
+purchases. Press Down twice and Right six times, to reach P3's Expires cell. Press Enter, type
+`2027-12-31` and press Enter again. The top line now says:
+
+    Audit date 2027-01-07   Installed 2,143   Covered 2,137   Short 6
+
+P3 doesn't permit I2's edition, but I2 is now covered too. P3 has taken over some of I4, which has
+freed licenses of P1. The 6 that are left are I11's, whose purchase doesn't start until February.
+
+**4. Export the evidence.** Press `x`, and then `q` to quit. The working folder now has
+`evidence-2027-01-07.csv`, for a spreadsheet. It has the totals, the allocation, the shortage groups
+and every row that they follow from, and it starts like this:
+
+    Software license coverage
+    Audit date,2027-01-07
+    Installed,2143
+    Covered,2137
+    Short,6
 
 ## Keys
 
@@ -113,7 +146,8 @@ warning, and changes no figure.
 
 ## Importing from a spreadsheet
 
-Save the spreadsheet as "CSV UTF-8" in the working folder. Say that this is `scan.csv`:
+Save the spreadsheet as "CSV UTF-8" in the working folder. Say that this is `scan.csv`, for a fresh
+copy of the sample audit:
 
     Host,Subsidiary,Product,Edition,Release
     db1,한빛모바일,SQL Server,Standard,2016
@@ -149,17 +183,23 @@ A row that matches takes the file's count, and a purchase its releases, subsidia
 If several match, that's the one with the lowest id. **Every other row that the file speaks for drops
 to 0.** What matches no row is added at the end. No row or pin is deleted.
 
-## How sure it is
+## What is proved
 
-**Checked on every calculation, by checks that are proved.** The code that assigns the licenses isn't
-proved, so its answer is checked before it's shown. If a check failed, the program would stop with an
-error. For any answer that passes, these are proved:
+A proof covers every input. `stet prove` checks the proofs.
+
+### Of every allocation that's shown
+
+The code that assigns the licenses isn't proved, so its answer is checked on every calculation, by
+checks that are proved. If a check fails while an audit is opening, the program stops with an error.
+If one fails in an edit, the program drops that change, says "A bug stopped the last change", and
+goes on.
+
+These statements are proved of any answer that passes. They start from the names and releases as they
+were read, and end at the text of the sheets' cells.
 
 - Each license covers at most one installation, and no installation is covered twice.
 - A license only covers an installation of its product whose edition, release and subsidiary it
-  lists, or an update of that release, and only between its dates. This starts from the terms as they
-  were read. Turning what you type into a name, a release or a range is only tested, and so are the
-  order of releases, which words count as an update, and that spaces in a name don't count.
+  lists, or an update of that release, and only between its dates.
 - Apart from the pins, no rearrangement could cover more, and the total shortfall is the number
   installed less the number covered.
 - Apart from the pins, the licenses that last longest are used first. Pick any day: no rearrangement
@@ -169,56 +209,99 @@ error. For any answer that passes, these are proved:
   purchase has the same Used figure.
 - Each shortage group's "needs" and "has" are right, leaving out what's pinned. No unpinned license
   outside it allows any of its rows, so no rearrangement that keeps the pins could leave it less
-  short. Every short row is in just one group, and the groups' shortfalls add up to the total. That a
-  group has no more rows than it should is only tested.
+  short. Every short row is in just one group, and the groups' shortfalls add up to the total.
 - The allocation sheet has every license that's used and every pin. A pin there either holds or has
   a note. The ids, counts and groups on the other two sheets agree with it, and a purchase is called
-  expired or not started just when its dates rule it out. This stops at the cells' text: keeping
-  them up to date on the screen, and writing them to the evidence, are only tested.
+  expired or not started just when its dates rule it out.
 
-**Proved.**
+### Of pins, warnings and imports
 
 - A pin holds exactly when the purchase's terms allow it and neither of its rows has more pinned than
   its count. So if all the pins can hold, they do.
-- A purchase is found to be unmatched exactly when the rule above says so, starting from its names as
-  they were read. Its status is then never "valid", and no other purchase's is "unmatched". Which
-  names are given, the warnings line, the evidence's line, and that the same purchases are unmatched
-  in any order of the rows, are only tested.
-- After an import, the counts for each pair that the file speaks for add up to the file's, and every
-  other row is as it was. Each row keeps its id and its place, and the pins, the other sheet and the
-  audit date don't change. This starts from the lines as they were read and added up, which is only
-  tested. So are which spellings count as one pair, which row a line matches, the terms that a
-  purchase takes, what the preview says, that a second import changes nothing, and that the order of
-  the lines doesn't change the shortfall.
-- Previewing or canceling an import doesn't change the audit, and nor does Enter on a refused file.
-  Which files are refused, and which key does what, are only tested.
-- Asking about a deletion, or declining it, doesn't change the audit. That only `y` confirms one, and
-  what it then deletes, are only tested.
-- Moving or sorting rows changes nothing but their order, and a new row gets an id that no other has.
-  That the row keys do just that, and no more, is only tested.
-- Undo brings back the audit as it was before the last change, redo reverses that, and a new change
-  clears what could be redone. Going back more than one change, and the limit of 200, are only
-  tested.
-- Every edit, undo and redo marks the audit as changed. That the screen then saves it at once is only
-  tested.
-- When the screen closes, an audit with unsaved changes is saved, or else rescued to a new file or
-  printed. This doesn't cover a crash or a kill, or something else changing or deleting the file after
-  your last save. That a saved audit opens as it was is only tested.
-- Your audit's file is only replaced after a check that it's still as this program last read or wrote
-  it, and no other file is ever replaced. This trusts the standard library's file calls. A write by
-  another kind of program just after that check can be lost.
+- Given its names as they were read, a purchase is found to be unmatched exactly when the rule above
+  says so. Its status is then never "valid", and no other purchase's is "unmatched".
+- Given a file's lines as they were read and added up, an import makes the counts for each pair that
+  the file speaks for add up to the file's, and leaves every other row as it was. Each row keeps its
+  id and its place, and the pins, the other sheet and the audit date don't change.
+- Previewing or canceling an import doesn't change the audit, and nor does applying a refused file.
 
-**Only tested.** That the answer always passes the checks is tested on small audits with every kind
-of term. On those, the cost of pins and the figures in the evidence and the explanations are compared
-with an exhaustive search. The evidence is also compared with the screen, and undo and the row
-keys with a plain list. Reading cells, the sheets' other columns, the screen, the file's format and
-saving have tests, which include a power cut, a failing disk and two auditors on one file.
+### Of editing and saving
+
+- Asking about a deletion, or declining it, doesn't change the audit.
+- Swapping or sorting an audit's rows changes nothing but their order, and a new row gets an id that
+  no other has.
+- Undo brings back the audit as it was before the last change, redo reverses that, and a new change
+  clears what could be redone.
+- Every edit, undo and redo marks the audit as changed.
+- When the screen closes, short of a crash or a kill, an audit with unsaved changes is saved, or else
+  is rescued to a new file or printed.
+- Your audit's file is only replaced after a check that it's still as this program last read or wrote
+  it, and no other file is ever replaced. This trusts the standard library's file calls.
+
+## What is only tested
+
+A test covers only the cases that it tries. `stet test --scripts` runs the tests.
+
+- **Names and releases.** Tests cover how a cell's text becomes a name, a release or a range, the order
+  of releases, which words count as an update, and that spaces in a name don't count.
+- **The allocation.** That the answer always passes the checks is tested on small audits with every
+  kind of term. On those, the cost of pins and the figures in the evidence and the explanations are
+  compared with an exhaustive search. That a group has no more rows than it should is tested too.
+- **Unmatched purchases.** Tests cover which names are given, the warnings line, the evidence's line,
+  and that the same purchases are unmatched in any order of the rows.
+- **Imports.** Tests cover reading a file and adding up its lines, which files are refused, which
+  spellings count as one pair, which row a line matches, the terms that a purchase takes and what the
+  preview says. They also check that a second import changes nothing, and that the order of the lines
+  doesn't change the shortfall.
+- **The keys.** Tests cover which key does what, that only `y` confirms a deletion, and what it then
+  deletes. The row keys and going back more than one change are compared with a plain list, and the
+  limit of 200 changes is tested.
+- **The screen and the evidence.** Tests cover the sheets' other columns, that the screen is kept up
+  to date, and that the evidence says what the screen says.
+- **Saving.** Tests cover the file's format, that each change is saved at once, and that a saved audit
+  opens as it was. They include a power cut, a failing disk and two auditors on one file.
+
+## Limits
+
+### Results that can mislead
+
+- A slip in a range, such as `..2091`, gets no warning, and nor do two ways of numbering one
+  product's releases.
+- A pin can raise a subscription's Used figure while licenses that last longer lie idle. There's no
+  warning unless the pin also adds to the shortfall.
+- Purchases with the same expiry share their turn by their ids, so their Used figures can depend on
+  the order in which they were first entered or imported.
+- No purchase can name an edition called `Unlimited`. It reads `Hanbit Co., Ltd.` as two subsidiaries.
+- Read an import's preview. A scan whose counts are headed `Qty` counts each line as 1, and a file
+  that's cut off in its last count keeps the digits that are left. A line of totals, or a second line
+  of headings in a scan with no Count column, becomes an installation.
+- An import can't tell apart two purchases with the same reference, product and editions, such as one
+  contract's rows for two subsidiaries. A file with both is refused, and a file with either gives its
+  terms to the row with the lower id and drops the other to 0.
+
+### Editing and saving
+
+- Typing a name that has `dy` in it, such as `Andy`, without pressing Enter first deletes the row.
+  Undo brings it back.
+- Confirming a pin without changing it can count as a change, and so clear what could be redone.
+- On a screen of 80 by 24, Tab can hide every row. A second Tab brings them back.
+- Only a save notices that something else has changed or deleted the audit's file. If that happens
+  after your last save, your edits are lost with no warning. So are any that show as "NOT SAVED" when
+  the program is killed or crashes.
+- Another kind of program's write can be lost, if it comes just as this one saves.
+- A save keeps a private file's permissions, but the evidence and a rescued audit get the usual ones.
+
+### Time and memory
 
 Every edit recalculates the whole audit. That takes about half a second for 5,000 purchases and
 5,000 installation rows over 200 products, and six seconds for 20,000 of each, even if every
-purchase has its own expiry. Rows that all compete for one product cost more: a second for 2,000 of
-each, and several seconds and 900 MB for 5,000. With one purchase that covers 50,000 rows, an edit
-takes about a second on either sheet, and other keys don't keep you waiting.
+purchase has its own expiry. Having any pin about doubles that. Rows that all compete for one product
+cost more: a second for 2,000 of each, and several seconds and 900 MB for 5,000. With one purchase
+that covers 50,000 rows, an edit takes about a second on either sheet, and other keys don't keep you
+waiting.
+
+Undo keeps a copy of the audit for each of the last 200 changes. That can come to about 1 GB for
+5,000 rows on each sheet, and 4.5 GB for 50,000 installation rows.
 
 A scan of 200,000 lines reaches its preview in about a second if it adds 2,000 rows, 5 seconds if it
 adds 50,000, and a minute and a half if every line is a new row.

@@ -4,7 +4,7 @@ import server/scenarios {
   HostProcess, becomes_true, power_loss, read_file, run_command, set_disk_fault, start_command,
   wait, write_file,
 }
-import ./keys { ctrl, down, escape, right }
+import ./keys { ctrl, down, end, escape, right }
 import ./samples { audit_of, bought, installed, pin, scan_file, telecom }
 
 // Keys that start an entry in the first installation's count.
@@ -240,6 +240,21 @@ fn with_telecom(scan: [u8], scene: fn()) {
     write_file("scan.csv", scan)
     scene()
     expect scenarios.read_file_bytes("scan.csv") == copy scan
+  })
+}
+
+test "README.md's example runs as it's shown" with scenarios {
+  with_telecom([], () => {
+    program = launch()
+    press(program, "nn", "Group G1 is 12 short at best: it needs 112 licenses and has 100.")
+    press(program, "\t{end}", "P3 PO-2023-208 (20 unused): it expired on 2026-12-31")
+    renewal = "\t2{down.repeat(2)}{right.repeat(6)}\r2027-12-31\r"
+    press(program, renewal, "Audit date 2027-01-07   Installed 2,143   Covered 2,137   Short 6")
+    press(program, "x", "Exported")
+    expect quit(program) == 0
+    exported = read_file("evidence-2027-01-07.csv") else panic("it wasn't exported")
+    expect exported.trim_prefix("\u{feff}").lines()[..5].join("|")
+      == "Software license coverage|Audit date,2027-01-07|Installed,2143|Covered,2137|Short,6"
   })
 }
 
